@@ -10,6 +10,8 @@ pub data Segment { start: Point, end: Point }
 // Each end of the segment goes in a straight line, at a steady speed.
 pub data Sweep { before: Segment, after: Segment }
 
+pub fn Segment.at_rest(self) -> Sweep { Sweep { before: self, after: self } }
+
 // A fraction from 0 to 1, which is done / (done + left).
 pub spec data Share { done: Int, left: Int }
 
@@ -110,6 +112,21 @@ pub proof fn distant_never_meet(a: Sweep, b: Sweep) {
 
   parted_never_meet(Axis { x: 1, y: 0 }, a, b)
   parted_never_meet(Axis { x: 0, y: 1 }, a, b)
+}
+
+pub proof fn apart_at_the_end(a: Sweep, b: Sweep) {
+  require never_meet(a, b)
+  claim never_meet(a.after.at_rest(), b.after.at_rest())
+
+  prove every time: Share {
+    every on_a: Share {
+      every on_b: Share {
+        not meet_at(a.after.at_rest(), b.after.at_rest(), time, on_a, on_b)
+      }
+    }
+  } by {
+    prove not meet_at(a, b, Share { done: whole(time), left: 0 }, on_a, on_b)
+  }
 }
 
 spec fn stays_before(axis: Axis, near: Sweep, far: Sweep) -> Bool {

@@ -2,8 +2,6 @@ fn segment(x: Coordinate, y: Coordinate, to_x: Coordinate, to_y: Coordinate) -> 
   Segment { start: Point { x, y }, end: Point { x: to_x, y: to_y } }
 }
 
-fn still(place: Segment) -> Sweep { Sweep { before: place, after: place } }
-
 fn falling(from: Coordinate, to: Coordinate) -> Sweep {
   Sweep { before: segment(0, from, 10, from), after: segment(0, to, 10, to) }
 }
@@ -33,11 +31,11 @@ fn side(line: Segment, point: Point) -> Int {
 fn touch(a: Segment, b: Segment) -> Bool {
   side(a, b.start) * side(a, b.end) <= 0
     and side(b, a.start) * side(b, a.end) <= 0
-    and still(a).bounds().is_within(0, still(b).bounds())
+    and a.at_rest().bounds().is_within(0, b.at_rest().bounds())
 }
 
 test "strips at rest are clear just when they don't touch" (ends: [Small; 8]) {
   a = segment(ends[0], ends[1], ends[2], ends[3])
   b = segment(ends[4], ends[5], ends[6], ends[7])
-  expect stay_clear(still(a), still(b)) == not touch(a, b)
+  expect stay_clear(a.at_rest(), b.at_rest()) == not touch(a, b)
 }

@@ -1,0 +1,69 @@
+fn point(x: i32, y: i32) -> Point { Point { x, y } }
+
+// A length of two strips at y = 0, above another at y = 10.
+fn two_layers() -> Cloth {
+  var cloth = Cloth()
+  for bolt in 0..2 {
+    y = i32(bolt) * 10
+    expect cloth.begin(bolt, point(0, y))
+    expect cloth.unwind(point(10, y))
+    expect cloth.unwind(point(20, y))
+  }
+
+  cloth
+}
+
+test "a joint that would go through a layer waits, and the others move" {
+  var cloth = two_layers(), targets = copy cloth.points
+  targets[0] = point(2, 50)
+  targets[2] = point(22, -3)
+  cloth.move_to(targets)
+  expect cloth.points[0] == point(0, 0) and cloth.points[2] == point(22, -3)
+}
+
+test "a free end can't crease through the strip beside it" {
+  var cloth = two_layers(), targets = copy cloth.points
+  for place in [point(17, -7), point(10, -10), point(5, -2), point(5, 2)] {
+    targets[2] = place
+    cloth.move_to(targets)
+  }
+
+  expect cloth.points[2] == point(5, -2)
+}
+
+test "a strip isn't unwound through a layer, nor a hem put on one" {
+  var cloth = two_layers()
+  expect not cloth.unwind(point(10, -10))
+  expect not cloth.begin(2, point(5, 0))
+  expect cloth.stock.wound == [214, 214, 216, 216]
+}
+
+fn side(from: Point, to: Point, other: Point) -> Int {
+  (Int(to.x - from.x) * (other.y - from.y) - Int(to.y - from.y) * (other.x - from.x)).sign()
+}
+
+// This looks for a crossing in the textbook way, which shares nothing with the code.
+pub fn has_crossing(cloth: Cloth) -> Bool {
+  for later in 1..cloth.points.size {
+    for earlier in 1..later - 1 {
+      if cloth.stock.joints[earlier] is :hem or cloth.stock.joints[later] is :hem { continue }
+      (a, b) = (cloth.points[earlier - 1], cloth.points[earlier])
+      (c, d) = (cloth.points[later - 1], cloth.points[later])
+      if side(a, b, c) != side(a, b, d) and side(c, d, a) != side(c, d, b) { return true }
+    }
+  }
+
+  false
+}
+
+test "no run of moves makes a crossing" (moves: List<[(i8, i8); 6]>) {
+  var cloth = two_layers()
+  for steps in moves {
+    targets = List.filled_by(
+      6,
+      at => point(cloth.points[at].x + steps[at].0 / 8, cloth.points[at].y + steps[at].1 / 8),
+    )
+    cloth.move_to(targets)
+    expect not has_crossing(cloth)
+  }
+}

@@ -1,0 +1,118 @@
+// Finds the strips that a move of the whole cloth might bring together.
+import ./clearance { Point, Segment, Sweep, never_meet, stay_clear }
+import ./neighbors
+import ./stock { Joint }
+
+// No strip meets another at any moment, as the joints go from one set of places to the other.
+pub spec fn passes_clear(joints: [Joint], from: [Point], to: [Point]) -> Bool {
+  from.size == joints.size and to.size == joints.size and every later in 0..joints.size {
+    every earlier in 0..later { miss(joints, from, to, earlier, later) }
+  }
+}
+
+spec fn miss(joints: [Joint], from: [Point], to: [Point], earlier: Size, later: Size) -> Bool {
+  require earlier < later < joints.size and later < from.size and later < to.size
+
+  never_meet(strip_sweep(joints, from, to, earlier), free_sweep(joints, from, to, earlier, later))
+}
+
+fn sweep(from: [Point], to: [Point], start: Size, end: Size) -> Sweep {
+  require start <= end < from.size and end < to.size
+
+  Sweep {
+    before: Segment { start: from[start], end: from[end] },
+    after: Segment { start: to[start], end: to[end] },
+  }
+}
+
+// The strip that ends at a joint. A hem has no strip before it, and counts as a point.
+pub fn strip_sweep(joints: [Joint], from: [Point], to: [Point], at: Size) -> Sweep {
+  require at < joints.size and at < from.size and at < to.size
+
+  sweep(from, to, if at == 0 or joints[at] is :hem { at } else { at - 1 }, at)
+}
+
+// The part of a later strip that has to keep off an earlier one. If the two are woven together,
+// that's its far edge, which stops a crease from closing through itself.
+fn free_sweep(joints: [Joint], from: [Point], to: [Point], earlier: Size, later: Size) -> Sweep {
+  require later < joints.size and later < from.size and later < to.size
+
+  if later == earlier + 1 {
+    sweep(from, to, later, later)
+  } else {
+    strip_sweep(joints, from, to, later)
+  }
+}
+
+// The strips that might touch another on the way.
+pub fn clashes(joints: [Joint], from: [Point], to: [Point]) -> List<Size> {
+  proved require from.size == joints.size and to.size == joints.size
+  claim if result.is_empty() { passes_clear(joints, from, to) }
+  claim every at in result { at < joints.size }
+
+  boxes = List.filled_by(joints.size, at => strip_sweep(joints, from, to, at).bounds())
+  var found = List<Size>()
+  for later, near in neighbors.earlier_neighbors(boxes, 0) {
+    invariant if found.is_empty() {
+      every done in 0..later {
+        every earlier in 0..done { miss(joints, from, to, earlier, done) }
+      }
+    }
+
+    if near.first_where(earlier => not is_clear(joints, from, to, earlier, later))
+        is some(earlier) {
+      found.push(earlier)
+      found.push(later)
+    } else {
+      prove every earlier in 0..later { miss(joints, from, to, earlier, later) } by {
+        prove boxes[earlier] == strip_sweep(joints, from, to, earlier).bounds()
+        prove boxes[later] == strip_sweep(joints, from, to, later).bounds()
+        prove near.has(earlier) == boxes[earlier].is_within(0, boxes[later])
+        prove if near.has(earlier) { is_clear(joints, from, to, earlier, later) }
+        distant_strips_miss(joints, from, to, earlier, later)
+      }
+    }
+  }
+
+  found
+}
+
+fn is_clear(joints: [Joint], from: [Point], to: [Point], earlier: Size, later: Size) -> Bool {
+  require earlier < later < joints.size and later < from.size and later < to.size
+  claim if result { miss(joints, from, to, earlier, later) }
+
+  stay_clear(strip_sweep(joints, from, to, earlier), free_sweep(joints, from, to, earlier, later))
+}
+
+proof fn distant_strips_miss(
+  joints: [Joint],
+  from: [Point],
+  to: [Point],
+  earlier: Size,
+  later: Size,
+) {
+  require earlier < later < joints.size and later < from.size and later < to.size
+  claim strip_sweep(joints, from, to, earlier)
+      .bounds()
+      .is_within(0, strip_sweep(joints, from, to, later).bounds())
+    or miss(joints, from, to, earlier, later)
+
+  clearance.distant_never_meet(
+    strip_sweep(joints, from, to, earlier),
+    free_sweep(joints, from, to, earlier, later),
+  )
+}
+
+pub proof fn ends_clear(joints: [Joint], from: [Point], to: [Point]) {
+  require passes_clear(joints, from, to)
+  claim passes_clear(joints, to, to)
+
+  prove every later in 0..joints.size {
+    every earlier in 0..later { miss(joints, to, to, earlier, later) }
+  } by {
+    clearance.apart_at_the_end(
+      strip_sweep(joints, from, to, earlier),
+      free_sweep(joints, from, to, earlier, later),
+    )
+  }
+}
