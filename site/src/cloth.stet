@@ -2,6 +2,7 @@
 // no fling, however wild, can put one layer through another.
 import ./clearance { Point, Segment, stay_clear }
 import ./crossings { clashes, ends_clear, passes_clear, strip_sweep }
+import ./friction { Tug }
 import ./stock { BoltId, Joint, Stock }
 
 // Holding one joint back may put it in another's way. After this many rounds, nothing moves.
@@ -14,8 +15,26 @@ pub type Cloth { pub readonly stock: Stock = Stock(), pub readonly points: List<
 
 pub fn Cloth.new() -> Cloth { Cloth {} }
 
+// This is the only way to move cloth that has been unwound.
+pub fn Cloth.move_to(edit self, take targets: List<Point>, tug: Tug? = none) {
+  require targets.size == @points.size
+  require if tug is some(fold) { fold.joint < @points.size }
+  claim identical(@stock, old @stock)
+
+  // Layers never pass through each other.
+  claim passes_clear(@stock.joints, old @points, @points)
+
+  // A buried fold slides only when the pull beats the friction on it.
+  claim if tug is some(fold) and @points[fold.joint] != (old @points)[fold.joint] {
+    fold.beats_friction()
+  }
+
+  if tug is some(fold) and not fold.beats_friction() { targets[fold.joint] = @points[fold.joint] }
+  @move_where_clear(targets)
+}
+
 // Moves each joint to its target, apart from those that have to wait for a layer in their way.
-pub fn Cloth.move_to(edit self, targets: [Point]) {
+fn Cloth.move_where_clear(edit self, targets: [Point]) {
   require targets.size == @points.size
   claim identical(@stock, old @stock)
   claim passes_clear(@stock.joints, old @points, @points)

@@ -38,6 +38,15 @@ test "a strip isn't unwound through a layer, nor a hem put on one" {
   expect cloth.stock.wound == [214, 214, 216, 216]
 }
 
+test "a tugged fold stays until the pull beats its friction, wherever it's sent" {
+  var cloth = two_layers(), targets = copy cloth.points
+  targets[5] = point(22, 10)
+  cloth.move_to(targets, tug: Tug { joint: 5, pull: 70, load: 100, finish: :washed })
+  expect cloth.points[5] == point(20, 10)
+  cloth.move_to(targets, tug: Tug { joint: 5, pull: 71, load: 100, finish: :washed })
+  expect cloth.points[5] == point(22, 10)
+}
+
 fn side(from: Point, to: Point, other: Point) -> Int {
   (Int(to.x - from.x) * (other.y - from.y) - Int(to.y - from.y) * (other.x - from.x)).sign()
 }
