@@ -141,3 +141,13 @@ pub fn Pose.nearest_core(self, place: Vector) -> Vector {
 pub fn Pose.clearing(self, place: Vector) -> Clearing {
   stage.rounded(place, @nearest_core(place), @radius - cloth_thickness / 2.0)
 }
+
+// The sides of that space only move sideways, with the edges above them.
+pub fn Pose.surface_lever(self, place: Vector) -> Vector {
+  edge = if place.x > @middle().x { @front } else { @back }
+  if place.y > edge.y and not (@back.x < place.x < @front.x) {
+    Vector(@lever(edge).x, 0.0)
+  } else {
+    @lever(place)
+  }
+}

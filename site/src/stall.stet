@@ -1,0 +1,135 @@
+// The whole stall, a step at a time: the bolt on the counter, and all the cloth that's out.
+import ./bolt { Bolt, Pose }
+import ./cloth { Cloth }
+import ./contacts { Contact }
+import ./friction { Finish }
+import ./motion { Motion, Root }
+import ./pressing
+import ./stage { place_of, point_at }
+import ./stock { BoltId, StripCount }
+import ./vector { Vector }
+import ./weave { Threads }
+
+const solver_rounds = 3
+const top_speed = 5.0
+
+// A strip comes off or goes on only while the last joint is this close to its seat.
+const seat_tolerance = 4.0
+
+pub type Stall {
+  pub readonly cloth: Cloth = Cloth(),
+  pub readonly chosen: BoltId = 0,
+  pub readonly bolt: Bolt = Bolt(stock.strips_per_bolt),
+  pub readonly touching: List<Contact> = [],
+  pub finish: Finish = :stiff,
+
+  // How fast the seller is paying cloth out, or winding it back, if she has a hand on the bolt.
+  pub feed: F64? = none,
+  velocities: List<Vector> = [],
+  tensions: List<F64> = [],
+}
+
+pub fn Stall.new() -> Stall { Stall {} }
+
+pub fn Stall.wound(self) -> StripCount { @cloth.stock.wound[@chosen] }
+pub fn Stall.is_attached(self) -> Bool { @cloth.stock.open is not none }
+pub fn Stall.pose(self) -> Pose { @bolt.pose(@wound()) }
+pub fn Stall.place(self, joint: Size) -> Vector { place_of(@cloth.points[joint]) }
+
+pub fn Stall.step(edit self) {
+  @pass_strips()
+  @drive_bolt()
+  var moving = @begin_motion()
+  weave.fall_through_air(edit moving)
+  weave.resist_bending(edit moving, @finish)
+  @balance(edit moving)
+  @carry_out(moving)
+}
+
+// Moves a strip between the bolt and the loose cloth, if the bolt has turned far enough.
+fn Stall.pass_strips(edit self) {
+  wound = @wound()
+  if not @is_attached() {
+    if wound > 0 { _ = @cloth.begin(@chosen, point_at(@bolt.root(wound))) }
+  } else if @root_lag().length() > seat_tolerance {
+    return
+  } else if @bolt.frees_a_strip(wound) {
+    _ = @cloth.unwind(point_at(@bolt.root(wound - 1)))
+  } else if @bolt.gathers_a_strip(wound) {
+    _ = @cloth.rewind()
+  } else if @bolt.drops_the_tail(wound) {
+    @cloth.cut()
+  }
+
+  @fit_joints()
+}
+
+fn Stall.fit_joints(edit self) {
+  count = @cloth.points.size
+  if count > @velocities.size {
+    @velocities.push(@velocities.last() else Vector {})
+    @tensions.push(@tensions.last() else 0.0)
+  }
+
+  @velocities.truncate(count)
+  @tensions.truncate(count)
+}
+
+fn Stall.root_lag(self) -> Vector { @bolt.root(@wound()) - @place(@cloth.points.size - 1) }
+
+fn Stall.is_snagged(self) -> Bool {
+  @is_attached() and (@bolt.is_snagged(@wound()) or @root_lag().length() > 2.0 * seat_tolerance)
+}
+
+fn Stall.drive_bolt(edit self) {
+  if @feed is some(feed) {
+    @bolt.spin = bolt.spin_for(feed, @wound())
+  } else {
+    @bolt.feel_weight(@wound())
+  }
+}
+
+fn Stall.begin_motion(self) -> Motion {
+  is_snagged = @is_snagged()
+  Motion {
+    places: @cloth.points.map(place_of),
+    velocities: @velocities,
+    woven: @cloth.stock.joints.map(joint => joint is not :hem),
+    spin: if is_snagged { 0.0 } else { @bolt.spin },
+    give: if is_snagged or @feed is not none { 0.0 } else { 1.0 / bolt.inertia(@wound()) },
+    root: @root(),
+  }
+}
+
+fn Stall.root(self) -> Root? {
+  if not @is_attached() { return none }
+  Root { lever: @pose().lever(@bolt.root(@wound())), slip: (@root_lag() * 0.1).limited_to(0.4) }
+}
+
+// Threads and contacts take turns, since each upsets the other a little.
+fn Stall.balance(edit self, edit moving: Motion) {
+  threads = Threads(moving)
+  threads.pull(edit moving, @tensions)
+  earlier = replace(edit @touching, contacts.find(moving, @pose()))
+  pressing.carry_over(edit @touching, earlier, edit moving)
+  for _ in 0..solver_rounds {
+    threads.tighten(edit moving, edit @tensions)
+    pressing.press(edit @touching, edit moving, @finish)
+
+    // Only the seller turns a bolt back past flat.
+    if @feed is none { moving.spin = max(moving.spin, -@bolt.tilt) }
+    moving.carry_root()
+  }
+}
+
+fn Stall.carry_out(edit self, moving: Motion) {
+  @velocities = moving.velocities.map(velocity => velocity.limited_to(top_speed))
+  targets = List.filled_by(@velocities.size, at => point_at(moving.places[at] + @velocities[at]))
+  @cloth.move_to(targets)
+  for at, target in targets {
+    if @cloth.points[at] != target { @velocities[at] = Vector {} }
+  }
+
+  @bolt.spin = moving.spin
+  @bolt.turn()
+}
