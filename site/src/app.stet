@@ -1,22 +1,30 @@
 import browser
 
-import ./motifs
-import ./prints { Print }
+import ./fabric { Fabric }
+import ./picture { Picture }
+import ./prints
+import ./stall { Stall }
 
-view Page() {
-  <main>
-    for bolt, print in prints.from_seed(1) key bolt {
-      <Swatch print={print}/>
-      <p>{print.motif.title}</p>
-    }
-  </main>
+fn animate(canvas: HTMLCanvasElement) {
+  pen = canvas.get_context("2d") else return
+  fabrics = prints.from_seed(4).map(print => Fabric(print))
+  var shown = Stall()
+  shown.feed = 0.6
+  loop {
+    _ = await Window.next_frame()
+    for _ in 0..8 { shown.step() }
+    if not shown.is_attached() { shown.feed = none }
+    Picture { pen, zoom: 1.0, fabrics }.paint(shown)
+  }
 }
 
-view Swatch(print: Print) {
+view Page() {
   <canvas
-    class="swatch"
-    width="240"
-    height="180"
-    on.mount={if element.get_context("2d") is some(pen) { motifs.stamp_repeat(pen, print) }}
+    class="cloth"
+    width="1280"
+    height="680"
+    role="img"
+    aria-label="A bolt of cloth"
+    on.mount={await animate(element)}
   ></canvas>
 }

@@ -118,10 +118,17 @@ pub fn Bolt.pose(self, wound: StripCount) -> Pose {
 fn resting_level(radius: F64) -> F64 { stage.counter_top - radius - cloth_thickness / 2.0 }
 
 // Where the unwound cloth joins the bolt.
-pub fn Bolt.root(self, wound: StripCount) -> Vector {
-  (pose, facing) = (@pose(wound), @facing(wound))
-  along = Vector(@angle().cos(), @angle().sin()) * seats[wound].along
-  pose.middle() + along + Vector(facing.sin(), -facing.cos()) * pose.radius
+pub fn Bolt.root(self, wound: StripCount) -> Vector { @pose(wound).middle() + @seat(wound) }
+
+// Every joint that's still wound on, from the board outward.
+pub fn Bolt.spiral(self, wound: StripCount) -> List<Vector> {
+  middle = @pose(wound).middle()
+  List.filled_by(wound + 1, inside => middle + @seat(inside))
+}
+
+fn Bolt.seat(self, inside: StripCount) -> Vector {
+  along = Vector(@angle().cos(), @angle().sin()) * seats[inside].along
+  along + Vector(@facing(inside).sin(), -@facing(inside).cos()) * radius_with(inside)
 }
 
 pub fn Pose.middle(self) -> Vector { @back.toward(@front, 0.5) }

@@ -1,0 +1,82 @@
+// Paints all that moves, and the counter's top, which has cloth both behind it and in front.
+import browser
+
+import ./bolt { Bolt, bare_radius }
+import ./brush { Pen }
+import ./drape { Panel, depth }
+import ./fabric { Fabric }
+import ./stage { counter_lip, counter_top, slab_thickness }
+import ./stall { Stall }
+import ./stock { BoltId, StripCount }
+import ./vector { Vector }
+
+pub data Picture { pen: Pen, zoom: F64, fabrics: [Fabric] }
+
+pub fn Picture.paint(self, stall: Stall) {
+  @unskew()
+  @pen.clear_rect(0, 0, stage.width, stage.height)
+  loose = drape.loose_panels(stall)
+  far_to_near = loose.sorted_by(panel => (panel.nearness() * 16.0).to_int_clamped())
+  @paint_shadow(loose)
+  @paint_panels(far_to_near.filter(is_under_counter))
+  @paint_slab()
+  @paint_bolt_side(stall.chosen, stall.bolt, stall.wound(), Vector {})
+  @paint_panels(far_to_near.filter(panel => not is_under_counter(panel)))
+  @paint_slab_edge()
+  @paint_bolt_end(stall.chosen, stall.bolt, stall.wound(), Vector {})
+  for bolt, cloth in @fabrics {
+    cloth.paint_selvedge(@pen, loose.filter(panel => panel.strip.bolt == bolt))
+  }
+}
+
+pub fn is_under_counter(panel: Panel) -> Bool {
+  panel.start.x < counter_lip - 4.0 and panel.start.y > counter_top + slab_thickness / 2.0
+}
+
+fn Picture.unskew(self) { @pen.set_transform(@zoom, 0, 0, @zoom, 0, 0) }
+
+fn Picture.paint_panels(self, panels: [Panel]) {
+  for panel in panels { @fabrics[panel.strip.bolt].paint(@pen, panel, @zoom) }
+  @unskew()
+}
+
+// Cloth shades the mat under it, and more so as it comes down.
+fn Picture.paint_shadow(self, panels: [Panel]) {
+  for (height, spread) in [(600.0, 26.0), (260.0, 18.0), (120.0, 11.0), (40.0, 5.0)] {
+    low = panels.filter(panel => panel.start.y > stage.ground - height).map(panel => panel.start.x)
+    left = Vector((low.min() else continue) - spread, stage.ground + 3.0)
+    right = Vector((low.max() else continue) + spread, stage.ground + 3.0)
+    brush.polygon(@pen, [left, right, right + depth, left + depth], "#4a1d0c18")
+  }
+}
+
+fn Picture.paint_slab(self) {
+  (left, lip) = (Vector(-depth.x, counter_top), Vector(counter_lip - 6.0, counter_top))
+  below = lip + Vector(3.0, slab_thickness - 2.0)
+  brush.polygon(@pen, [lip, below, below + depth, lip + depth], "#7d4522")
+  brush.polygon(@pen, [left, lip, lip + depth, left + depth], "#bd7b44")
+  for share in [0.25, 0.5, 0.75] {
+    brush.line(@pen, left + depth * share, lip + depth * share, "#96592c", 1.2)
+  }
+}
+
+fn Picture.paint_slab_edge(self) {
+  middle = counter_top + slab_thickness / 2.0
+  (left, lip) = (Vector(0.0, middle), Vector(counter_lip - slab_thickness / 2.0, middle))
+  brush.line(@pen, left, lip, "#5e3016", slab_thickness)
+  brush.line(@pen, left, lip, "#96562a", slab_thickness - 3.0)
+}
+
+fn Picture.paint_bolt_side(self, id: BoltId, roll: Bolt, wound: StripCount, shift: Vector) {
+  pose = roll.pose(wound)
+  (back, front) = (pose.back + shift, pose.front + shift)
+  brush.polygon(@pen, [back, front, front + depth * 0.98, back + depth * 0.98, back], "#dcc391")
+  brush.stroke(@pen, "#dcc391", 2.0 * bare_radius - 3.0)
+  @paint_panels(drape.wound_panels(id, roll.spiral(wound).map(place => place + shift)))
+}
+
+fn Picture.paint_bolt_end(self, id: BoltId, roll: Bolt, wound: StripCount, shift: Vector) {
+  pose = roll.pose(wound)
+  spiral = roll.spiral(wound).map(place => place + shift)
+  @fabrics[id].paint_bolt_end(@pen, spiral, pose.back + shift, pose.front + shift)
+}
