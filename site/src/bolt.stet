@@ -9,10 +9,10 @@ import ./vector { Vector }
 pub const half_board = 36.0
 pub const bare_radius = 8.0
 const full_radius = 27.0
-const board_mass = 24.0
+const board_mass = 18.0
 
 // The counter bears most of the cloth's weight as the bolt tips.
-const mass_per_strip = 0.3
+const mass_per_strip = 0.1
 const spin_left_after_slap = 0.72
 const spin_lost_per_step = 0.002
 
@@ -87,7 +87,7 @@ pub fn spin_for(feed: F64, wound: StripCount) -> F64 {
 fn mass(wound: StripCount) -> F64 { board_mass + mass_per_strip * F64(wound) }
 
 pub fn inertia(wound: StripCount) -> F64 {
-  mass(wound) * (1.5 * half_board * half_board + radius_with(wound).powi(2))
+  mass(wound) * (half_board * half_board + radius_with(wound).powi(2))
 }
 
 pub fn Bolt.feel_weight(edit self, wound: StripCount) {

@@ -7,8 +7,8 @@ import ./stage { Clearing, Solid, cloth_thickness, point_at }
 import ./vector { Vector }
 
 // The share of an overlap that's pushed out in one step, and the most that this may come to.
-const recovery = 0.05
-const fastest_recovery = 0.1
+const recovery = 0.15
+const fastest_recovery = 0.6
 
 // A contact is noticed this far ahead, since other forces may yet push the joint into it.
 const margin = 1.5

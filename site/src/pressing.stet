@@ -38,7 +38,7 @@ pub fn press(edit touching: List<Contact>, edit motion: Motion, finish: Finish) 
     (contact.push, contact.rub) = (push, rub)
   }
 
-  motion.carry_root()
+  motion.restore_holds()
 }
 
 fn mass_of(contact: Contact) -> F64 {

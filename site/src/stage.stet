@@ -37,22 +37,24 @@ pub data Clearing { normal: Vector, distance: F64 }
 pub fn Solid.clearing(self, place: Vector) -> Clearing {
   match self {
     :floor => Clearing { normal: Vector(0.0, -1.0), distance: ground - place.y }
-    :fence if place.x < counter_lip => Clearing { normal: Vector(1.0, 0.0), distance: place.x }
+    // The spare bolts are stacked over the cabinet, so its side goes all the way up.
+    :cabinet => Clearing { normal: Vector(1.0, 0.0), distance: place.x - counter_side }
     :fence => Clearing { normal: Vector(-1.0, 0.0), distance: mat_end - place.x }
     :slab =>
       rounded(place, Vector(min(place.x, counter_lip - edge_radius), slab_middle), edge_radius)
-    :cabinet => rounded(
-      place,
-      Vector(min(place.x, counter_side - edge_radius), max(place.y, slab_middle)),
-      edge_radius,
-    )
   }
 }
 
-// The counter's edges are worn round, so that cloth slides over them.
+// The counter's edge is worn round, so that cloth slides over it.
 const edge_radius = slab_thickness / 2.0
 const slab_middle = counter_top + edge_radius
 
 pub fn rounded(place: Vector, core: Vector, radius: F64) -> Clearing {
   Clearing { normal: (place - core).unit(), distance: (place - core).length() - radius }
+}
+
+// The nearest place that a hand can take the cloth to, which is never behind the counter.
+pub fn within_reach(place: Vector) -> Vector {
+  left = if place.y < counter_top + slab_thickness { counter_lip } else { counter_side }
+  Vector(place.x.clamp(left, mat_end), place.y.clamp(0.0, ground))
 }

@@ -2,7 +2,8 @@
 import ./bolt { Bolt, Pose }
 import ./cloth { Cloth }
 import ./contacts { Contact }
-import ./friction { Finish }
+import ./friction { Finish, Tug }
+import ./hand { Hand }
 import ./motion { Motion, Root }
 import ./pressing
 import ./stage { place_of, point_at }
@@ -11,7 +12,6 @@ import ./vector { Vector }
 import ./weave { Threads }
 
 const solver_rounds = 3
-const top_speed = 5.0
 
 // A strip comes off or goes on only while the last joint is this close to its seat.
 const seat_tolerance = 4.0
@@ -21,6 +21,7 @@ pub type Stall {
   pub readonly chosen: BoltId = 0,
   pub readonly bolt: Bolt = Bolt(stock.strips_per_bolt),
   pub readonly touching: List<Contact> = [],
+  pub readonly hand: Hand? = none,
   pub finish: Finish = :stiff,
 
   // How fast the seller is paying cloth out, or winding it back, if she has a hand on the bolt.
@@ -36,10 +37,24 @@ pub fn Stall.is_attached(self) -> Bool { @cloth.stock.open is not none }
 pub fn Stall.pose(self) -> Pose { @bolt.pose(@wound()) }
 pub fn Stall.place(self, joint: Size) -> Vector { place_of(@cloth.points[joint]) }
 
+pub fn Stall.tug(self) -> Tug? {
+  holding = try @hand
+  holding.tug(@place(holding.joint), @finish)
+}
+
+pub fn Stall.pinch(edit self, joint: Size) { @hand = Hand(joint, @place(joint), @touching) }
+
+pub fn Stall.move_hand(edit self, target: Vector) {
+  if edit @hand is some(holding) { holding.target = stage.within_reach(target) }
+}
+
+pub fn Stall.let_go(edit self) { @hand = none }
+
 pub fn Stall.step(edit self) {
   @pass_strips()
   @drive_bolt()
   var moving = @begin_motion()
+  @pull_by_hand(edit moving)
   weave.fall_through_air(edit moving)
   weave.resist_bending(edit moving, @finish)
   @balance(edit moving)
@@ -73,6 +88,7 @@ fn Stall.fit_joints(edit self) {
 
   @velocities.truncate(count)
   @tensions.truncate(count)
+  if @hand is some(holding) and holding.joint >= count { @let_go() }
 }
 
 fn Stall.root_lag(self) -> Vector { @bolt.root(@wound()) - @place(@cloth.points.size - 1) }
@@ -106,6 +122,16 @@ fn Stall.root(self) -> Root? {
   Root { lever: @pose().lever(@bolt.root(@wound())), slip: (@root_lag() * 0.1).limited_to(0.4) }
 }
 
+// Until the pull on a buried fold beats its friction, that friction takes all of it.
+fn Stall.pull_by_hand(edit self, edit moving: Motion) {
+  if edit @hand is some(holding) { holding.advance(@touching, moving) }
+  if @tug() is some(tug) and not tug.beats_friction() {
+    moving.stuck = tug.joint
+  } else if @hand is some(holding) {
+    holding.act_on(edit moving)
+  }
+}
+
 // Threads and contacts take turns, since each upsets the other a little.
 fn Stall.balance(edit self, edit moving: Motion) {
   threads = Threads(moving)
@@ -118,14 +144,14 @@ fn Stall.balance(edit self, edit moving: Motion) {
 
     // Only the seller turns a bolt back past flat.
     if @feed is none { moving.spin = max(moving.spin, -@bolt.tilt) }
-    moving.carry_root()
+    moving.restore_holds()
   }
 }
 
 fn Stall.carry_out(edit self, moving: Motion) {
-  @velocities = moving.velocities.map(velocity => velocity.limited_to(top_speed))
+  @velocities = moving.velocities.map(velocity => velocity.limited_to(stage.strip_length))
   targets = List.filled_by(@velocities.size, at => point_at(moving.places[at] + @velocities[at]))
-  @cloth.move_to(targets)
+  @cloth.move_to(targets, tug: @tug())
   for at, target in targets {
     if @cloth.points[at] != target { @velocities[at] = Vector {} }
   }

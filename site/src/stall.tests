@@ -30,3 +30,56 @@ test "a whole bolt piles up in folds, which are broader in new cotton than in wa
   expect fold_count(stiff) >= 10
   expect fold_count(washed) * 2 >= fold_count(stiff) * 3
 }
+
+// A whole bolt on the mat, with a hand on the fold that has the most friction on it.
+fn pinched_deep(finish: Finish) -> (Stall, Size) {
+  var stall = paid_out(finish), deepest = (0, 0)
+  run(edit stall, 4.0)
+  for joint in 0..=216 {
+    stall.pinch(joint)
+    deepest = max(deepest, (stall.tug()?.friction() else 0, joint))
+  }
+
+  stall.pinch(deepest.1)
+  (stall, deepest.1)
+}
+
+test "a buried fold holds against a light pull, and a hard one drags the layers above it" {
+  set_time_limit(120s)
+  (pile, joint) = pinched_deep(each(:stiff, :washed))
+  var stall = copy pile
+
+  // The hand pulls with 20 grams for each pixel that it moves.
+  stall.move_hand(pile.place(joint) + Vector(8.0, 0.0))
+  run(edit stall, 1.0)
+  expect stall.tug() is some(tug) and tug.pull == 160 and tug.friction() > 160
+  expect stall.place(joint) == pile.place(joint)
+  expect 217.all_below(at => (stall.place(at) - pile.place(at)).length() < 2.0)
+
+  stall.move_hand(pile.place(joint) + Vector(200.0, 0.0))
+  run(edit stall, 1.0)
+  expect stall.place(joint).x > pile.place(joint).x + 100.0
+
+  // This much cloth is too far along to have been pulled by its threads.
+  dragged = List.filled_by(
+    217,
+    at => (at - joint).abs() > 40 and stall.place(at).x > pile.place(at).x + 20.0,
+  )
+  expect dragged.count(was => was) > 40
+}
+
+test "a pull on the free end turns the bolt, and the end's own weight doesn't" {
+  var stall = Stall { feed: 0.6 }
+  run(edit stall, 0.9)
+  stall.feed = none
+  run(edit stall, 2.0)
+  at_rest = stall.wound()
+  run(edit stall, 2.0)
+  expect stall.wound() == at_rest and at_rest > 160
+
+  stall.pinch(0)
+  expect stall.tug() is none
+  stall.move_hand(Vector(1000.0, 200.0))
+  run(edit stall, 2.0)
+  expect stall.wound() <= 216 - 60
+}

@@ -6,17 +6,19 @@ import ./vector { Vector }
 
 const broadside_drag = 0.004
 const edgewise_drag = 0.0012
-const bending_damping = 0.02
+const top_speed = 4.0
+const bending_damping = 0.05
 
 // The share of any stretch that's taken back in one step.
-const recovery = 0.1
+const recovery = 0.25
 
 // A trace of give, without which cloth that's taut between two holds would have no solution.
-const slack = 0.0005
+const slack = 0.015
 
 pub fn fall_through_air(edit motion: Motion) {
   for at in 0..motion.places.size {
-    motion.velocities[at] = motion.velocities[at] * (1.0 - edgewise_drag) + Vector(0.0, gravity)
+    motion.velocities[at] =
+      motion.velocities[at].limited_to(top_speed) * (1.0 - edgewise_drag) + Vector(0.0, gravity)
     if not motion.woven[at] { continue }
     normal = (motion.places[at] - motion.places[at - 1]).turned().unit()
     speed = (motion.velocities[at - 1] + motion.velocities[at]).dot(normal) / 2.0
@@ -53,14 +55,9 @@ pub fn Threads.new(motion: Motion) -> Threads {
     if not motion.woven[at] { continue }
     line = motion.places[at] - motion.places[at - 1]
     along = line.unit()
-    coupling = along.dot(strips[at - 1].along)
-    give = if at + 1 == strips.size and motion.root is some(root) {
-      root.lever.dot(along).powi(2) * motion.give
-    } else {
-      1.0
-    }
-
-    mass = 1.0 / (1.0 + give + slack - coupling * coupling * strips[at - 1].mass)
+    (start_give, end_give) = (motion.give_of(at - 1, along), motion.give_of(at, along))
+    coupling = along.dot(strips[at - 1].along) * start_give
+    mass = 1.0 / (start_give + end_give + slack - coupling * coupling * strips[at - 1].mass)
     strips[at] = Thread { along, stretch: line.length() - strip_length, coupling, mass }
   }
 
@@ -95,5 +92,5 @@ pub fn Threads.pull(self, edit motion: Motion, tensions: [F64]) {
     }
   }
 
-  motion.carry_root()
+  motion.restore_holds()
 }

@@ -1,0 +1,94 @@
+// A hand that has pinched the cloth. It pulls like a spring, so the further it goes, the harder.
+import ./contacts { Contact }
+import ./friction { Finish, Grams, Tug }
+import ./motion { Motion }
+import ./stage { gravity }
+import ./vector { Vector }
+
+const pull_per_pixel = 5.0 * gravity
+const hardest_pull = 500.0 * gravity
+const steadiness = 0.9
+
+// A pointer moves in jumps, so the hand covers this share of the way to it in each step.
+const eagerness = 0.12
+const top_speed = 3.0
+
+// A fold is the cloth within this many strips of the pinch. It's buried if other cloth weighs on
+// the middle of it.
+const fold_reach = 14
+const middle_reach = 7
+const burying_weight = 4.0 * gravity
+
+// The forces in a pile flicker from step to step, so the hand goes by their recent average.
+const feel = 0.03
+
+pub type Hand {
+  pub readonly joint: Size,
+  pub readonly place: Vector,
+  pub target: Vector,
+  velocity: Vector = Vector {},
+  load: F64,
+  cover: F64,
+  is_buried: Bool,
+}
+
+pub fn Hand.new(joint: Size, place: Vector, touching: [Contact]) -> Hand {
+  (load, cover) = (load_on(joint, touching), cover_on(joint, touching))
+  Hand { joint, place, target: place, load, cover, is_buried: cover > burying_weight }
+}
+
+// This is 1 if a contact's joint is in the fold, -1 if its strip is, and 0 for neither or both.
+fn side_of(contact: Contact, pinch: Size, reach: Int) -> F64 {
+  has_joint = (Int(contact.joint) - pinch).abs() <= reach
+  has_strip = contact.strip is some(strip) and (Int(strip) - pinch).abs() <= reach
+  if has_joint == has_strip { 0.0 } else if has_joint { 1.0 } else { -1.0 }
+}
+
+fn load_on(pinch: Size, touching: [Contact]) -> F64 {
+  touching.sum(contact => contact.push * side_of(contact, pinch, fold_reach).abs())
+}
+
+fn cover_on(pinch: Size, touching: [Contact]) -> F64 {
+  touching.sum(contact => {
+    if contact.strip is none { return 0.0 }
+    contact.push * max(contact.normal.y * side_of(contact, pinch, middle_reach), 0.0)
+  })
+}
+
+pub fn Hand.advance(edit self, touching: [Contact], motion: Motion) {
+  @velocity = ((@target - @place) * eagerness).limited_to(top_speed)
+  @place += @velocity
+  @load += (load_on(@joint, touching) - @load) * feel
+  @cover += (cover_on(@joint, touching) - @cover) * feel
+
+  // Cloth that slaps against itself in the air isn't buried.
+  is_still = motion.velocities[@joint].length() < 0.02
+  if @cover > burying_weight and is_still { @is_buried = true }
+  if @cover < burying_weight / 4.0 { @is_buried = false }
+}
+
+fn Hand.pull(self, pinched: Vector) -> Vector {
+  ((@place - pinched) * pull_per_pixel).limited_to(hardest_pull)
+}
+
+fn grams(force: F64) -> Grams {
+  u32((force / gravity * stage.grams_per_strip).round().to_int_clamped(0, u32.max_value()))
+}
+
+// This is none unless the hand has hold of a buried fold.
+pub fn Hand.tug(self, pinched: Vector, finish: Finish) -> Tug? {
+  if not @is_buried { return none }
+  Tug { joint: @joint, pull: grams(@pull(pinched).length()), load: grams(@load), finish }
+}
+
+pub fn Hand.act_on(self, edit motion: Motion) {
+  steadying = (@velocity - motion.velocities[@joint]) * steadiness
+  motion.velocities[@joint] += (@pull(motion.places[@joint]) + steadying).limited_to(hardest_pull)
+
+  // The fingers also carry the joints on either side, or the pull would kink the cloth.
+  first = if motion.woven[@joint] { @joint - 1 } else { @joint }
+  last = if motion.woven.get(@joint + 1) == true { @joint + 1 } else { @joint }
+  var total = Vector {}
+  for at in first..=last { total += motion.velocities[at] }
+  for at in first..=last { motion.velocities[at] = total / F64(last - first + 1) }
+}
