@@ -124,7 +124,8 @@ pub fn Cloth.rewind(edit self) -> Bool {
 }
 
 pub fn Cloth.cut(edit self) {
-  claim @points == old @points and @stock.open is none
+  claim @stock.open is none and @stock.wound == old @stock.wound
 
   @stock.cut()
+  @points.truncate(@stock.joints.size)
 }

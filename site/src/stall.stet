@@ -12,6 +12,10 @@ import ./vector { Vector }
 import ./weave { Threads }
 
 const solver_rounds = 3
+const arrival_steps = 180.0
+
+// An end that's no longer than this is wound back when its bolt is put away, and not cut off.
+const longest_tucked_end = 54
 
 // A strip comes off or goes on only while the last joint is this close to its seat.
 const seat_tolerance = 4.0
@@ -20,6 +24,9 @@ pub type Stall {
   pub readonly cloth: Cloth = Cloth(),
   pub readonly chosen: BoltId = 0,
   pub readonly bolt: Bolt = Bolt(stock.strips_per_bolt),
+
+  // How far the chosen bolt has come from the stack to the lip, from 0 to 1.
+  pub readonly arrival: F64 = 1.0,
   pub readonly touching: List<Contact> = [],
   pub readonly hand: Hand? = none,
   pub finish: Finish = :stiff,
@@ -50,11 +57,51 @@ pub fn Stall.move_hand(edit self, target: Vector) {
 
 pub fn Stall.let_go(edit self) { @hand = none }
 
+// Where the latest length of cloth begins.
+pub fn Stall.free_end(self) -> Size? { @cloth.stock.joints.find_last_where(joint => joint is :hem) }
+
+// How many unwound strips are still part of the chosen bolt.
+pub fn Stall.attached_strips(self) -> Int {
+  if @is_attached() and @free_end() is some(hem) { @cloth.points.size - 1 - hem } else { 0 }
+}
+
+// Puts the bolt away and fetches another. What's out is cut off, and stays in the pile.
+pub fn Stall.take_bolt(edit self, next: BoltId) {
+  if next == @chosen { return }
+  if @attached_strips() <= longest_tucked_end {
+    while @cloth.rewind() {}
+  }
+
+  @cloth.cut()
+  @fit_joints()
+  (@chosen, @arrival) = (next, 0.0)
+  @bolt = Bolt(@wound())
+}
+
+// The seller brushes loose ends off the counter, and the next bolt waits until they've gone.
+fn Stall.clear_counter(edit self, edit moving: Motion) {
+  if @is_attached() { return }
+  var is_clear = true
+  for at, place in moving.places {
+    if place.y > stage.counter_top or place.x > stage.counter_lip + 2.0 * stage.strip_length {
+      continue
+    }
+
+    moving.velocities[at].x += 2.0 * stage.gravity
+    if place.x < stage.counter_lip { is_clear = false }
+  }
+
+  if is_clear or @arrival < 0.3 { @arrival = min(@arrival + 1.0 / arrival_steps, 1.0) }
+}
+
+pub fn Stall.has_bolt(self) -> Bool { @arrival == 1.0 }
+
 pub fn Stall.step(edit self) {
   @pass_strips()
   @drive_bolt()
   var moving = @begin_motion()
   @pull_by_hand(edit moving)
+  @clear_counter(edit moving)
   weave.fall_through_air(edit moving)
   weave.resist_bending(edit moving, @finish)
   @balance(edit moving)
@@ -65,7 +112,7 @@ pub fn Stall.step(edit self) {
 fn Stall.pass_strips(edit self) {
   wound = @wound()
   if not @is_attached() {
-    if wound > 0 { _ = @cloth.begin(@chosen, point_at(@bolt.root(wound))) }
+    if wound > 0 and @has_bolt() { _ = @cloth.begin(@chosen, point_at(@bolt.root(wound))) }
   } else if @root_lag().length() > seat_tolerance {
     return
   } else if @bolt.frees_a_strip(wound) {
@@ -82,8 +129,10 @@ fn Stall.pass_strips(edit self) {
 fn Stall.fit_joints(edit self) {
   count = @cloth.points.size
   if count > @velocities.size {
-    @velocities.push(@velocities.last() else Vector {})
-    @tensions.push(@tensions.last() else 0.0)
+    // A new strip carries on as its neighbor was going.
+    is_woven_on = @attached_strips() > 0
+    @velocities.push(if is_woven_on { @velocities[count - 2] } else { Vector {} })
+    @tensions.push(if is_woven_on { @tensions[count - 2] } else { 0.0 })
   }
 
   @velocities.truncate(count)
@@ -136,7 +185,7 @@ fn Stall.pull_by_hand(edit self, edit moving: Motion) {
 fn Stall.balance(edit self, edit moving: Motion) {
   threads = Threads(moving)
   threads.pull(edit moving, @tensions)
-  earlier = replace(edit @touching, contacts.find(moving, @pose()))
+  earlier = replace(edit @touching, contacts.find(moving, if @has_bolt() { @pose() } else { none }))
   pressing.carry_over(edit @touching, earlier, edit moving)
   for _ in 0..solver_rounds {
     threads.tighten(edit moving, edit @tensions)

@@ -93,10 +93,12 @@ pub fn Stock.rewind(edit self) -> Bool {
   true
 }
 
-// Parts the last length from its bolt.
+// Parts the last length from its bolt. A hem that has no cloth after it is forgotten.
 pub fn Stock.cut(edit self) {
-  claim identical(self, Stock { ..old self, open: none })
+  claim @open is none and @wound == old @wound
+  claim @joints.size <= old @joints.size and @joints == (old @joints)[..@joints.size]
 
+  if @joints.last() is some(:hem) { _ = @joints.pop() }
   @open = none
 }
 

@@ -1,0 +1,139 @@
+// The seller, who knows a few ways to show off a print. She has only what the player has, which is
+// a hand on the cloth, and she can also turn the bolt.
+import math { pi, tau }
+
+import ./friction { Finish }
+import ./stage { steps_per_second }
+import ./stall { Stall }
+import ./stock { BoltId }
+import ./vector { Vector }
+
+pub type Move = present | fling | snap | lower | wind_back
+
+// This many strips hang over the counter's edge when a bolt is first laid out.
+const presented_strips = 26
+const steady_feed = 0.6
+
+// The stall is at rest once no joint has gone this far in half a second.
+const least_stir = 0.3
+
+pub type Seller {
+  pub readonly stall: Stall = Stall(),
+  pub readonly move: Move? = :present,
+  pub readonly is_at_rest: Bool = false,
+  steps: Int = 0,
+  last_seen: List<Vector> = [],
+}
+
+pub fn Seller.new() -> Seller { Seller {} }
+
+pub fn Seller.can_make(self, move: Move) -> Bool {
+  match move {
+    :present | :lower => @stall.is_attached() or @stall.wound() > 0
+    :fling | :snap => @stall.has_bolt() and @stall.free_end() is not none
+    :wind_back => @stall.attached_strips() > presented_strips + 16
+  }
+}
+
+pub fn Seller.start(edit self, move: Move) {
+  if not @can_make(move) { return }
+  @stop()
+  @move = move
+}
+
+pub fn Seller.stop(edit self) {
+  (@move, @steps, @is_at_rest) = (none, 0, false)
+  @stall.feed = none
+  @stall.let_go()
+}
+
+pub fn Seller.take_bolt(edit self, bolt: BoltId) {
+  if bolt == @stall.chosen { return }
+  @stop()
+  @stall.take_bolt(bolt)
+  @start(:present)
+}
+
+pub fn Seller.set_finish(edit self, finish: Finish) {
+  (@stall.finish, @is_at_rest) = (finish, false)
+  @last_seen.clear()
+}
+
+// She leaves off whatever she's doing when the player takes hold.
+pub fn Seller.hand_over(edit self, joint: Size) {
+  @stop()
+  @stall.pinch(joint)
+}
+
+pub fn Seller.guide_hand(edit self, target: Vector) {
+  if @move is none { @stall.move_hand(target) }
+}
+
+pub fn Seller.step(edit self) {
+  if @is_at_rest { return }
+  if @move is some(move) and @stall.has_bolt() and not @carry_on(move) { @stop() }
+  @stall.step()
+  @steps += 1
+  if @steps % (steps_per_second / 2) == 0 { @look_for_rest() }
+}
+
+fn Seller.look_for_rest(edit self) {
+  before = replace(edit @last_seen, @stall.cloth.points.map(stage.place_of))
+  is_busy =
+    @move is not none or @stall.hand is not none or @stall.bolt.tilt > 0.01 or not @stall.has_bolt()
+  @is_at_rest = not is_busy
+    and before.size == @last_seen.size
+    and before.size.all_below(at => (before[at] - @last_seen[at]).length() < least_stir)
+}
+
+// Returns false once the move is over.
+fn Seller.carry_on(edit self, move: Move) -> Bool {
+  seconds = F64(@steps) / F64(steps_per_second)
+  match move {
+    :present => @turn_bolt(steady_feed) and @stall.attached_strips() < presented_strips
+    :lower => @turn_bolt(steady_feed)
+    :wind_back => @turn_bolt(-steady_feed) and @stall.attached_strips() > presented_strips
+    :fling => @fling(seconds)
+    :snap => @snap(seconds)
+  }
+}
+
+fn Seller.turn_bolt(edit self, feed: F64) -> Bool {
+  @stall.feed = feed
+  @can_make(:lower)
+}
+
+// Takes the free end, or the cloth a yard from the bolt if the end is down in the pile.
+fn Seller.take_hold(edit self) {
+  if @stall.hand is none and @stall.free_end() is some(hem) {
+    reach = if @stall.is_attached() { stock.strips_per_yard } else { 0 }
+    @stall.pinch(max(hem, @stall.cloth.points.size - 1 - reach))
+  }
+}
+
+// She throws the cloth up and out, and bowls the bolt over after it.
+fn Seller.fling(edit self, seconds: F64) -> Bool {
+  swing = seconds / 0.6
+  if swing < 1.0 {
+    @take_hold()
+    @stall.move_hand(Vector(450.0 + 560.0 * swing, 380.0 - 250.0 * (0.65 * pi * swing).sin()))
+  } else {
+    @stall.let_go()
+  }
+
+  @stall.feed = if seconds > 0.15 and @stall.is_attached() { 1.7 } else { none }
+  seconds < 0.85
+}
+
+// She draws the cloth out level, and cracks her wrist to send ripples down it.
+fn Seller.snap(edit self, seconds: F64) -> Bool {
+  @take_hold()
+  shaking = seconds - 0.9
+  if shaking < 0.0 {
+    @stall.move_hand(Vector(480.0, 420.0).toward(Vector(960.0, 290.0), min(seconds / 0.7, 1.0)))
+  } else {
+    @stall.move_hand(Vector(890.0, 290.0 - 110.0 * (tau * 2.6 * shaking).sin()))
+  }
+
+  shaking < 1.25
+}
