@@ -1,10 +1,92 @@
-import test_tabs { css, open_tab, wait }
+import test_tabs { BrowserTab, css, open_tab, wait }
 
 with test_tabs
 
-test "cloth comes down from the counter" {
+fn opened() -> BrowserTab {
   tab = open_tab("/")
-  expect tab.color_at(css(".cloth"), 520.0, 450.0).a == 0
+  tab.set_frame_rate(30)
+  wait(3s)
+  tab
+}
+
+// A bolt's wound and unwound strips, as its button gives them. They have to add up to six yards.
+fn counts(tab: BrowserTab, bolt: Int) -> (Int, Int) {
+  text = tab.texts(css(".count"))[bolt]
+  [wound, unwound] =
+    text.words().list().filter_map(word => word.to_int()) else panic("not two numbers")
+  expect wound + unwound == 216
+  (wound, unwound)
+}
+
+fn bolt_button(bolt: Int) -> Text { css(".bolt:nth-child({bolt + 1})") }
+
+fn scale(tab: BrowserTab) -> F64 { tab.bounding_box(css(".cloth")).width / 1280.0 }
+
+// Whether cloth is painted at a point of the stage.
+fn is_covered(tab: BrowserTab, x: F64, y: F64) -> Bool {
+  tab.color_at(css(".cloth"), x * scale(tab), y * scale(tab)).a == 255
+}
+
+test "the first bolt hangs over the counter, and Lower pays it out until it's pressed again" {
+  set_time_limit(120s)
+  tab = opened()
+  expect 15 <= counts(tab, 0).1 <= 42 and counts(tab, 1) == (216, 0)
+  expect is_covered(tab, 520.0, 340.0) and not is_covered(tab, 500.0, 570.0)
+  expect tab.is_disabled("Wind back")
+
+  tab.click("Lower")
   wait(2s)
-  expect tab.color_at(css(".cloth"), 520.0, 450.0).a == 255
+  tab.click("Lower")
+  wait(1s)
+  stopped = counts(tab, 0)
+  wait(1s)
+  expect counts(tab, 0) == stopped and 70 <= stopped.1 <= 115
+  expect is_covered(tab, 500.0, 570.0)
+
+  tab.click("Wind back")
+  wait(4s)
+  expect counts(tab, 0).1 <= 42 and tab.is_disabled("Wind back")
+}
+
+test "taking another bolt leaves the first one's cloth on the mat, until Start over" {
+  set_time_limit(120s)
+  tab = opened()
+  tab.click("Washed soft")
+  tab.click(each("Fling", "Snap"))
+  wait(2s)
+  tab.click(bolt_button(2))
+  wait(3s)
+  expect counts(tab, 0).1 > 54 and counts(tab, 2).1 >= 15
+  expect tab.attribute(bolt_button(2), "aria-pressed") == "true"
+
+  tab.click("Start over")
+  expect counts(tab, 0).0 > 190 and counts(tab, 2) == (216, 0)
+  expect tab.attribute("Washed soft", "aria-pressed") == "true"
+}
+
+test "a number brings back its prints" {
+  set_time_limit(120s)
+  tab = open_tab("/")
+  names = tab.texts(css(".bolt strong"))
+  expect names == ["Disques", "Feuilles de gombo", "Hirondelles", "L'œil de ma rivale"]
+  tab.click("New prints")
+  expect tab.texts(css(".bolt strong")) != names and tab.value("Prints no.") != "4"
+
+  for typed in ["4", "0", "wax"] {
+    tab.type("Prints no.", typed)
+    tab.press("enter")
+    expect tab.texts(css(".bolt strong")) == names
+  }
+
+  for bolt, ground in ["e3256b", "1c9a48", "ffc013", "f2571b"] {
+    color = tab.color_at(css(".bolt:nth-child({bolt + 1}) .swatch"), 0.0, 20.0)
+    expect "{color.r.hex(2)}{color.g.hex(2)}{color.b.hex(2)}" == ground
+  }
+}
+
+test "the page fits a phone" {
+  set_time_limit(120s)
+  tab = open_tab("/")
+  tab.resize(360, 740)
+  expect not tab.overflows_horizontally(css("html"))
 }

@@ -2,9 +2,9 @@
 
 // Starch makes new cotton stiff and slick, and washing takes it out. The bending length is about
 // how far the cloth can stick out before it droops, in pixels.
-pub table Finish | label: Str | grip_percent: u8 | bending_length: F64 {
-  stiff          | "New"      | 45               | 33.0
-  washed         | "Washed"   | 70               | 15.0
+pub table Finish | label: Str      | grip_percent: u8 | bending_length: F64 {
+  stiff          | "Stiff and new" | 45               | 33.0
+  washed         | "Washed soft"   | 70               | 15.0
 }
 
 // The part of a pull that friction cancels, where it can give no more than the limit.

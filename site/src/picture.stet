@@ -1,13 +1,13 @@
 // Paints all that moves, and the counter's top, which has cloth both behind it and in front.
 import browser
 
-import ./bolt { Bolt, bare_radius }
+import ./bolt { bare_radius }
 import ./brush { Pen }
+import ./counter { ShownBolt }
 import ./drape { Panel, depth }
 import ./fabric { Fabric }
 import ./stage { counter_lip, counter_top, slab_thickness }
 import ./stall { Stall }
-import ./stock { BoltId, StripCount }
 import ./vector { Vector }
 
 pub data Picture { pen: Pen, zoom: F64, fabrics: [Fabric] }
@@ -20,10 +20,14 @@ pub fn Picture.paint(self, stall: Stall) {
   @paint_shadow(loose)
   @paint_panels(far_to_near.filter(is_under_counter))
   @paint_slab()
-  @paint_bolt_side(stall.chosen, stall.bolt, stall.wound(), Vector {})
+  bolts = counter.shown_bolts(stall)
+  for shown in bolts { @paint_bolt_side(shown) }
   @paint_panels(far_to_near.filter(panel => not is_under_counter(panel)))
   @paint_slab_edge()
-  @paint_bolt_end(stall.chosen, stall.bolt, stall.wound(), Vector {})
+  for shown in bolts {
+    @fabrics[shown.id].paint_bolt_end(@pen, shown.spiral, shown.back, shown.front)
+  }
+
   for bolt, cloth in @fabrics {
     cloth.paint_selvedge(@pen, loose.filter(panel => panel.strip.bolt == bolt))
   }
@@ -67,16 +71,9 @@ fn Picture.paint_slab_edge(self) {
   brush.line(@pen, left, lip, "#96562a", slab_thickness - 3.0)
 }
 
-fn Picture.paint_bolt_side(self, id: BoltId, roll: Bolt, wound: StripCount, shift: Vector) {
-  pose = roll.pose(wound)
-  (back, front) = (pose.back + shift, pose.front + shift)
-  brush.polygon(@pen, [back, front, front + depth * 0.98, back + depth * 0.98, back], "#dcc391")
+fn Picture.paint_bolt_side(self, shown: ShownBolt) {
+  (back, front, length) = (shown.back, shown.front, depth * 0.98)
+  brush.polygon(@pen, [back, front, front + length, back + length, back], "#dcc391")
   brush.stroke(@pen, "#dcc391", 2.0 * bare_radius - 3.0)
-  @paint_panels(drape.wound_panels(id, roll.spiral(wound).map(place => place + shift)))
-}
-
-fn Picture.paint_bolt_end(self, id: BoltId, roll: Bolt, wound: StripCount, shift: Vector) {
-  pose = roll.pose(wound)
-  spiral = roll.spiral(wound).map(place => place + shift)
-  @fabrics[id].paint_bolt_end(@pen, spiral, pose.back + shift, pose.front + shift)
+  @paint_panels(drape.wound_panels(shown.id, shown.spiral))
 }

@@ -1,0 +1,107 @@
+// The buttons and figures under the picture.
+import browser
+import icons { Icon }
+
+import ./friction { Finish }
+import ./market
+import ./motifs
+import ./prints { Print }
+import ./seller { Move }
+import ./stock { BoltId, bolt_count, strips_per_bolt }
+
+pub view Moves() {
+  <div class="moves">
+    <div class="row" role="group" aria-label="The seller's moves">
+      <button
+        class="primary"
+        disabled={not market.trader.can_make(:fling)}
+        on.click={market.start(:fling)}
+      >
+        <Icon name={icons.wind}/>"Fling"
+      </button>
+      <button disabled={not market.trader.can_make(:snap)} on.click={market.start(:snap)}>
+        <Icon name={icons.activity}/>"Snap"
+      </button>
+      <Toggle move={:lower}><Icon name={icons.arrow_down}/>"Lower"</Toggle>
+      <Toggle move={:wind_back}><Icon name={icons.rotate_ccw}/>"Wind back"</Toggle>
+    </div>
+    <div class="segmented" role="group" aria-label="The cotton">
+      for finish in Finish.all {
+        <button
+          aria-pressed={market.trader.stall.finish == finish}
+          on.click={market.set_finish(finish)}
+        >
+          {finish.label}
+        </button>
+      }
+    </div>
+  </div>
+}
+
+// A move that goes on until it's done, or its button is pressed again.
+view Toggle(move: Move, children: view()) {
+  live is_on = market.trader.move == move
+
+  <button
+    aria-pressed={@is_on}
+    disabled={not @is_on and not market.trader.can_make(move)}
+    on.click={market.toggle(move)}
+  >
+    children()
+  </button>
+}
+
+pub view Bolts() {
+  <div class="bolts" role="group" aria-label="The bolts">
+    for bolt in 0..bolt_count { <BoltButton bolt={bolt}/> }
+  </div>
+}
+
+view BoltButton(bolt: BoltId) {
+  live print = market.designs[bolt]
+  live wound = market.trader.stall.cloth.stock.wound[bolt]
+  live unwound = market.trader.stall.cloth.stock.unwound(bolt)
+
+  <button
+    class="plain bolt"
+    aria-pressed={market.trader.stall.chosen == bolt}
+    on.click={market.take_bolt(bolt)}
+  >
+    <Swatch key={market.seed} print={@print}/>
+    <span class="about">
+      <span class="name">
+        <strong lang="fr">{@print.motif.title}</strong>" "<small>{@print.motif.meaning}</small>
+      </span>
+      <span class="bar">
+        <span
+          style.width="{100 * @wound / strips_per_bolt}%"
+          style.background-color={@print.dyes.ground}
+        ></span>
+      </span>
+      <small class="count">"{@wound} wound + {@unwound} out"</small>
+    </span>
+  </button>
+}
+
+view Swatch(print: Print) {
+  <canvas
+    class="swatch"
+    width="180"
+    height="180"
+    aria-hidden="true"
+    on.mount={if element.get_context("2d") is some(pen) { motifs.stamp_repeat(pen, print) }}
+  ></canvas>
+}
+
+pub view Settings() {
+  <div class="row settings">
+    <label>
+      "Prints no."
+      <input inputmode="numeric" value={market.seed} on.change={market.set_seed(value)}/>
+    </label>
+    <button class="ghost" on.click={market.shuffle_prints()}>
+      <Icon name={icons.shuffle}/>"New prints"
+    </button>
+    <button class="ghost" on.click={market.start_over()}>"Start over"</button>
+  </div>
+}
