@@ -43,6 +43,25 @@ hgroup p { margin: 0; font-size: 0.85rem; color: #cfc6e6 }
 
 .scene canvas { position: absolute; width: 100%; max-width: none; height: 100% }
 
+.cloth { touch-action: none }
+.cloth.can-grab { cursor: grab }
+.cloth.holding { cursor: grabbing }
+
+.caption {
+  position: absolute;
+  top: 12px;
+  right: 12px;
+  max-width: calc(100% - 24px);
+  padding: 6px 14px;
+  border-radius: 10px;
+  background: #191538e0;
+  font-size: 0.9rem;
+  pointer-events: none;
+}
+
+.caption p { margin: 0 }
+.force { display: grid; grid-template-columns: 7.5rem 9rem; align-items: center; font-variant-numeric: tabular-nums }
+
 .moves { display: flex; flex-wrap: wrap; justify-content: space-between; gap: 8px; --gap: 8px }
 .moves .row button { border-color: #ffffff2e; background: #ffffff12; color: var(--cream) }
 .moves .row button.primary { background: var(--marigold); color: var(--indigo) }
@@ -83,6 +102,7 @@ hgroup p { margin: 0; font-size: 0.85rem; color: #cfc6e6 }
 
 /* A phone that's upright shows just the middle of the stall, so that the cloth is big enough to hold. */
 @media (max-width: 36rem) {
+  .caption { top: 6px; right: 6px; padding: 3px 8px; font-size: 0.72rem }
   .scene { aspect-ratio: 800 / 680 }
   .scene canvas { left: -22%; width: 160% }
 }

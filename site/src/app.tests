@@ -90,3 +90,66 @@ test "the page fits a phone" {
   tab.resize(360, 740)
   expect not tab.overflows_horizontally(css("html"))
 }
+
+fn point(tab: BrowserTab, x: F64, y: F64) {
+  tab.point_at(css(".cloth"), x * scale(tab), y * scale(tab))
+}
+
+test "dragging the cloth pulls it off the bolt, and it falls when it's let go" {
+  set_time_limit(120s)
+  tab = opened()
+  point(tab, 500.0, 420.0)
+  tab.pointer_down()
+  point(tab, 1100.0, 200.0)
+  wait(2s)
+  expect counts(tab, 0).1 > 65 and is_covered(tab, 1090.0, 215.0)
+  tab.pointer_up()
+  wait(2s)
+  expect not is_covered(tab, 1090.0, 215.0) and is_covered(tab, 750.0, 580.0)
+
+  point(tab, 90.0, 232.0)
+  tab.pointer_down()
+  tab.pointer_up()
+  expect tab.attribute(bolt_button(2), "aria-pressed") == "true"
+}
+
+test "a second finger doesn't take the cloth, and an interruption lets it go" {
+  set_time_limit(120s)
+  tab = opened()
+  zoom = scale(tab)
+  tab.finger_down(css(".cloth"), 500.0 * zoom, 420.0 * zoom)
+  tab.finger_down(css(".cloth"), 90.0 * zoom, 232.0 * zoom, finger: 2)
+  tab.finger_up(finger: 2)
+  expect tab.count(css(".holding")) == 1 and tab.attribute(bolt_button(0), "aria-pressed") == "true"
+  each(
+    tab.cancel_touch(),
+    tab.press_in("Start over", "enter"),
+    tab.press_in(bolt_button(1), "enter"),
+  )
+  wait(200ms)
+  expect tab.count(css(".holding")) == 0
+}
+
+test "the gauge shows a buried fold holding, and then giving to a harder pull" {
+  set_time_limit(240s)
+  tab = opened()
+  expect tab.is_disabled("Tug a fold")
+  tab.click("Lower")
+  wait(9s)
+  expect counts(tab, 0) == (0, 216) and tab.is_disabled("Lower")
+  expect tab.is_visible("That board is bare. Take another bolt, or tug a fold.")
+
+  // This is the bottom of the pile. The hand pulls with 20 grams for each pixel that it moves.
+  point(tab, 410.0, 630.0)
+  tab.pointer_down()
+  point(tab, 413.0, 630.0)
+  wait(500ms)
+  expect tab.texts(css(".force"))[0] == "Pull 60 g"
+    and tab.is_visible("Friction is holding this fold.")
+  expect not is_covered(tab, 900.0, 600.0)
+  point(tab, 900.0, 630.0)
+  expect test_tabs.becomes_true(1s, () => tab.is_visible("The pull wins, and the fold gives."))
+  wait(2s)
+  tab.pointer_up()
+  expect is_covered(tab, 900.0, 600.0) and tab.count(css(".force")) == 0
+}

@@ -23,6 +23,7 @@ pub view Moves() {
         <Icon name={icons.activity}/>"Snap"
       </button>
       <Toggle move={:lower}><Icon name={icons.arrow_down}/>"Lower"</Toggle>
+      <Toggle move={:tug}><Icon name={icons.hand}/>"Tug a fold"</Toggle>
       <Toggle move={:wind_back}><Icon name={icons.rotate_ccw}/>"Wind back"</Toggle>
     </div>
     <div class="segmented" role="group" aria-label="The cotton">

@@ -1,9 +1,11 @@
 // The page's state: the seller and her stall, and the day's prints.
 import ./friction { Finish }
+import ./picking
 import ./prints
 import ./seller { Move, Seller }
 import ./stage
 import ./stock { BoltId }
+import ./vector { Vector }
 
 pub type Seed = Int where 1 <= it <= last_seed, "Choose a number from 1 to 9999."
 const last_seed = 9999
@@ -16,6 +18,15 @@ pub var seed: Seed = 4
 pub live designs = prints.from_seed(@seed)
 
 var steps_owed = 0.0
+
+// The pointer that has hold of the cloth, and how far it is from the selvedge that the hand moves.
+data Grip { pointer: Int, offset: Vector }
+
+var grip: Grip? = none
+
+// A button that's pressed in the middle of a drag takes the cloth out of the player's hand.
+pub live is_holding = @grip is not none and @trader.move is none and @trader.stall.hand is not none
+pub live hand_offset = if @is_holding { @grip?.offset else Vector {} } else { Vector {} }
 
 pub fn advance(milliseconds: F64) {
   if @trader.is_at_rest { return }
@@ -45,4 +56,37 @@ pub fn start_over() {
   finish = @trader.stall.finish
   @trader = Seller()
   @trader.set_finish(finish)
+}
+
+pub fn press(pointer: Int, place: Vector) {
+  if @is_holding { return }
+  picked = picking.pick(@trader.stall, place) else return
+  match picked {
+    :spare_bolt(bolt) => take_bolt(bolt)
+    :joint(joint) => {
+      @grip = Grip { pointer, offset: place - @trader.stall.place(joint) }
+      @trader.hand_over(joint)
+    }
+  }
+}
+
+pub fn drag(pointer: Int, place: Vector) {
+  if @grip is some(grip) and grip.pointer == pointer { @trader.guide_hand(place - grip.offset) }
+}
+
+pub fn lift(pointer: Int) {
+  if @grip?.pointer == pointer { let_go() }
+}
+
+fn let_go() {
+  if @is_holding { @trader.stop() }
+  @grip = none
+}
+
+// A button that's released in another window is never reported.
+task let_go_on_leaving {
+  loop {
+    await Window.wait_for(["blur"])
+    let_go()
+  }
 }

@@ -12,7 +12,7 @@ import ./vector { Vector }
 
 pub data Picture { pen: Pen, zoom: F64, fabrics: [Fabric] }
 
-pub fn Picture.paint(self, stall: Stall) {
+pub fn Picture.paint(self, stall: Stall, hand_offset: Vector) {
   @unskew()
   @pen.clear_rect(0, 0, stage.width, stage.height)
   loose = drape.loose_panels(stall)
@@ -31,9 +31,22 @@ pub fn Picture.paint(self, stall: Stall) {
   for bolt, cloth in @fabrics {
     cloth.paint_selvedge(@pen, loose.filter(panel => panel.strip.bolt == bolt))
   }
+
+  if stall.hand is some(hand) {
+    @paint_pinch(stall.place(hand.joint) + hand_offset, hand.place + hand_offset)
+  }
 }
 
-pub fn is_under_counter(panel: Panel) -> Bool {
+// A line from the pinched cloth to the hand shows how hard it's pulling.
+fn Picture.paint_pinch(self, pinch: Vector, hand: Vector) {
+  for (color, grown) in [("#191538", 2.0), ("#fff3d9", 0.0)] {
+    brush.line(@pen, pinch, hand, color, 2.5 + 2.0 * grown)
+    brush.disc(@pen, pinch.x, pinch.y, 4.0 + grown, color)
+    brush.disc(@pen, hand.x, hand.y, 9.0 + grown, color)
+  }
+}
+
+fn is_under_counter(panel: Panel) -> Bool {
   panel.start.x < counter_lip - 4.0 and panel.start.y > counter_top + slab_thickness / 2.0
 }
 

@@ -1,23 +1,46 @@
 // The canvas that the stall is shown on, and the loop that keeps it moving.
 import browser
 
+import ./caption { Caption }
 import ./fabric { Fabric }
 import ./market
+import ./picking
 import ./picture { Picture }
 import ./stage
+import ./vector { Vector }
 
 const most_zoom = 2.0
 
 pub view Scene() {
+  var is_over_cloth = false
+
+  fn follow(event: PointerEvent) {
+    market.drag(event.id, place_of(event))
+    if not market.is_holding {
+      @is_over_cloth = picking.pick(market.trader.stall, place_of(event)) is not none
+    }
+  }
+
   <div class="scene">
     <canvas
       class="cloth"
       key={market.seed}
       role="img"
       aria-label="A market stall, with a bolt of cloth at the edge of its counter"
+      class.can-grab={@is_over_cloth}
+      class.holding={market.is_holding}
+      on.pointerdown={if event.button == 0 { market.press(event.id, place_of(event)) }}
+      on.pointermove={follow(event)}
+      on.pointerup={market.lift(event.id)}
+      on.pointercancel={market.lift(event.id)}
       on.mount={await animate(element)}
     ></canvas>
+    <Caption/>
   </div>
+}
+
+fn place_of(event: PointerEvent) -> Vector {
+  Vector(event.x, event.y) * (stage.width / event.width)
 }
 
 fn animate(canvas: HTMLCanvasElement) {
@@ -26,7 +49,7 @@ fn animate(canvas: HTMLCanvasElement) {
   var last_frame = await Window.next_frame(), is_stale = true
   loop {
     if fit(canvas) or is_stale {
-      Picture { pen, zoom: zoom_of(canvas), fabrics }.paint(market.trader.stall)
+      Picture { pen, zoom: zoom_of(canvas), fabrics }.paint(market.trader.stall, market.hand_offset)
     }
 
     now = await Window.next_frame()

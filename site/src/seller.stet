@@ -8,7 +8,7 @@ import ./stall { Stall }
 import ./stock { BoltId }
 import ./vector { Vector }
 
-pub type Move = present | fling | snap | lower | wind_back
+pub type Move = present | fling | snap | lower | wind_back | tug
 
 // This many strips hang over the counter's edge when a bolt is first laid out.
 const presented_strips = 26
@@ -31,6 +31,7 @@ pub fn Seller.can_make(self, move: Move) -> Bool {
   match move {
     :present | :lower => @stall.is_attached() or @stall.wound() > 0
     :fling | :snap => @stall.has_bolt() and @stall.free_end() is not none
+    :tug => @stall.has_pile()
     :wind_back => @stall.attached_strips() > presented_strips + 16
   }
 }
@@ -95,6 +96,7 @@ fn Seller.carry_on(edit self, move: Move) -> Bool {
     :wind_back => @turn_bolt(-steady_feed) and @stall.attached_strips() > presented_strips
     :fling => @fling(seconds)
     :snap => @snap(seconds)
+    :tug => @tug(seconds)
   }
 }
 
@@ -136,4 +138,12 @@ fn Seller.snap(edit self, seconds: F64) -> Bool {
   }
 
   shaking < 1.25
+}
+
+// She pulls gently at first, and then harder and harder.
+fn Seller.tug(edit self, seconds: F64) -> Bool {
+  if @stall.hand is none and @stall.deep_fold() is some(joint) { @stall.pinch(joint) }
+  target = @stall.hand?.target else return false
+  @stall.move_hand(target + Vector(0.002 + 0.02 * seconds.powi(3), 0.0))
+  seconds < 3.2
 }

@@ -99,3 +99,22 @@ test "after rough handling, the cloth settles with every strip its own length" {
     }
   }
 }
+
+test "the fold that she tugs stays put while her pull is light, and then comes out" {
+  set_time_limit(120s)
+  var seller = after_move(:lower, 10.0), held_steps = 0
+  seller.start(:tug)
+  seller.step()
+  joint = seller.stall.hand?.joint else panic("she has found no fold")
+  start = seller.stall.place(joint)
+  while seller.move == :tug {
+    before = seller.stall.place(joint)
+    seller.step()
+    if seller.stall.tug() is some(tug) and tug.pull < tug.friction() / 2 {
+      expect seller.stall.place(joint) == before
+      held_steps += 1
+    }
+  }
+
+  expect held_steps > 200 and seller.stall.place(joint).x > start.x + 150.0
+}
