@@ -89,6 +89,10 @@ test "the page fits a phone" {
   tab = open_tab("/")
   tab.resize(360, 740)
   expect not tab.overflows_horizontally(css("html"))
+
+  // Both canvases are painted again at their new size.
+  wait(100ms)
+  expect tab.color_at(css(".backdrop"), 300.0, 100.0).a == 255 and is_covered(tab, 300.0, 326.0)
 }
 
 fn point(tab: BrowserTab, x: F64, y: F64) {

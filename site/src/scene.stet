@@ -1,6 +1,7 @@
 // The canvas that the stall is shown on, and the loop that keeps it moving.
 import browser
 
+import ./backdrop
 import ./caption { Caption }
 import ./fabric { Fabric }
 import ./market
@@ -22,6 +23,7 @@ pub view Scene() {
   }
 
   <div class="scene">
+    <canvas class="backdrop" aria-hidden="true" on.mount={await keep_backdrop(element)}></canvas>
     <canvas
       class="cloth"
       key={market.seed}
@@ -41,6 +43,16 @@ pub view Scene() {
 
 fn place_of(event: PointerEvent) -> Vector {
   Vector(event.x, event.y) * (stage.width / event.width)
+}
+
+fn keep_backdrop(canvas: HTMLCanvasElement) {
+  pen = canvas.get_context("2d") else return
+  loop {
+    _ = fit(canvas)
+    pen.set_transform(zoom_of(canvas), 0, 0, zoom_of(canvas), 0, 0)
+    backdrop.paint(pen)
+    await Window.wait_for(["resize"])
+  }
 }
 
 fn animate(canvas: HTMLCanvasElement) {
