@@ -41,12 +41,14 @@ pub fn Fabric.new(print: Print) -> Fabric {
   Fabric { sheet: pen.canvas, dyes: print.dyes }
 }
 
+// Paints a share of a panel's width.
 // This leaves the pen's transform changed. The zoom is the canvas's pixels to each of the stage's.
-pub fn Fabric.paint(self, pen: Pen, panel: Panel, zoom: F64) {
+pub fn Fabric.paint(self, pen: Pen, panel: Panel, share: F64, zoom: F64) {
   (along, corner) = ((panel.end - panel.start) * (zoom / strip_length), panel.start * zoom)
-  pen.set_transform(depth.x * zoom, depth.y * zoom, along.x, along.y, corner.x, corner.y)
+  across = depth * (share * zoom)
+  pen.set_transform(across.x, across.y, along.x, along.y, corner.x, corner.y)
   top = F64(panel.strip.number % strips_per_repeat) * strip_length
-  @lay(pen, Vector(0.0, top - lap), Vector(cloth_width, strip_length + 2.0 * lap))
+  @lay(pen, Vector(0.0, top - lap), Vector(cloth_width * share, strip_length + 2.0 * lap))
 
   if panel.end_shade < panel.start_shade { pen.transform(1, 0, 0, -1, 0, strip_length) }
   lightest = min(panel.start_shade, panel.end_shade) * repeat_length

@@ -6,6 +6,7 @@ import ./brush { Pen }
 import ./counter { ShownBolt }
 import ./drape { Panel, depth }
 import ./fabric { Fabric }
+import ./hiding { Showing }
 import ./stage { counter_lip, counter_top, slab_thickness }
 import ./stall { Stall }
 import ./vector { Vector }
@@ -16,13 +17,13 @@ pub fn Picture.paint(self, stall: Stall, hand_offset: Vector) {
   @unskew()
   @pen.clear_rect(0, 0, stage.width, stage.height)
   loose = drape.loose_panels(stall)
-  far_to_near = loose.sorted_by(panel => (panel.nearness() * 16.0).to_int_clamped())
+  far_to_near = hiding.far_to_near(loose)
   @paint_shadow(loose)
-  @paint_panels(far_to_near.filter(is_under_counter))
+  @paint_panels(far_to_near.filter(showing => is_under_counter(showing.panel)))
   @paint_slab()
   bolts = counter.shown_bolts(stall)
   for shown in bolts { @paint_bolt_side(shown) }
-  @paint_panels(far_to_near.filter(panel => not is_under_counter(panel)))
+  @paint_panels(far_to_near.filter(showing => not is_under_counter(showing.panel)))
   @paint_slab_edge()
   for shown in bolts {
     @fabrics[shown.id].paint_bolt_end(@pen, shown.spiral, shown.back, shown.front)
@@ -52,8 +53,11 @@ fn is_under_counter(panel: Panel) -> Bool {
 
 fn Picture.unskew(self) { @pen.set_transform(@zoom, 0, 0, @zoom, 0, 0) }
 
-fn Picture.paint_panels(self, panels: [Panel]) {
-  for panel in panels { @fabrics[panel.strip.bolt].paint(@pen, panel, @zoom) }
+fn Picture.paint_panels(self, panels: [Showing]) {
+  for showing in panels {
+    @fabrics[showing.panel.strip.bolt].paint(@pen, showing.panel, showing.share, @zoom)
+  }
+
   @unskew()
 }
 
@@ -88,5 +92,6 @@ fn Picture.paint_bolt_side(self, shown: ShownBolt) {
   (back, front, length) = (shown.back, shown.front, depth * 0.98)
   brush.polygon(@pen, [back, front, front + length, back + length, back], "#dcc391")
   brush.stroke(@pen, "#dcc391", 2.0 * bare_radius - 3.0)
-  @paint_panels(drape.wound_panels(shown.id, shown.spiral))
+  @paint_panels(drape.wound_panels(shown.id, shown.spiral)
+    .map(panel => Showing { panel, share: 1.0 }))
 }
