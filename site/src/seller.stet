@@ -72,10 +72,19 @@ pub fn Seller.guide_hand(edit self, target: Vector) {
 
 pub fn Seller.step(edit self) {
   if @is_at_rest { return }
+  if @needs_presenting() { @start(:present) }
   if @move is some(move) and @stall.has_bolt() and not @carry_on(move) { @stop() }
   @stall.step()
   @steps += 1
   if @steps % (steps_per_second / 2) == 0 { @look_for_rest() }
+}
+
+// If she was interrupted as she laid a bolt out, there would be no end to take hold of.
+fn Seller.needs_presenting(self) -> Bool {
+  @move is none
+    and @stall.hand is none
+    and @stall.wound() > 0
+    and @stall.attached_strips() < presented_strips / 2
 }
 
 fn Seller.look_for_rest(edit self) {

@@ -94,6 +94,7 @@ test "after rough handling, the cloth settles with every strip its own length" {
   for at, joint in seller.stall.cloth.stock.joints {
     place = seller.stall.place(at)
     expect stage.Solid.all.all(solid => solid.clearing(place).distance > 0.0)
+    expect seller.stall.pose().clearing(place).distance > -1.0
     if joint is not :hem {
       expect (place - seller.stall.place(at - 1)).length().is_near(10.0, 0.3)
     }
@@ -117,4 +118,12 @@ test "the fold that she tugs stays put while her pull is light, and then comes o
   }
 
   expect held_steps > 200 and seller.stall.place(joint).x > start.x + 150.0
+}
+
+test "a bolt that she's stopped from laying out still ends up with an end to hold" {
+  var seller = ready()
+  seller.take_bolt(3)
+  seller.stop()
+  play(edit seller, 3.0)
+  expect seller.stall.attached_strips() > 15
 }
