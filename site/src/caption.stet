@@ -1,10 +1,8 @@
 // The note in the picture's corner: what to try next, or how a tug is going.
 import ./friction { Tug }
+import ./hand { hardest_pull_grams }
 import ./market
 import ./stall { Stall }
-
-// The gauge's full width, which is as hard as the hand can pull.
-const gauge_grams = 2000
 
 pub view Caption() {
   live tug = market.trader.stall.tug()
@@ -18,6 +16,7 @@ pub view Caption() {
 
 fn advice(stall: Stall) -> Literal {
   if stall.tug() is some(tug) {
+    if tug.friction() >= hardest_pull_grams { return "It's too deep to shift. Try higher up." }
     return if tug.beats_friction() {
       "The pull wins, and the fold gives."
     } else {
@@ -33,7 +32,7 @@ fn advice(stall: Stall) -> Literal {
     return "That board is bare. Take another bolt, or tug a fold."
   }
 
-  if stall.cloth.points.size > 120 { return "Pinch a buried fold by its pale edge, and tug." }
+  if stall.has_pile() { return "Pinch a buried fold by its pale edge, and tug." }
   "Take hold of the cloth. Pull it, flick it or let it down."
 }
 
@@ -47,7 +46,7 @@ view Force(label: Str, grams: Int, color: Literal) {
     <span>"{label} {grams.with_commas()} g"</span>
     <span class="bar">
       <span
-        style.width="{min(100 * grams / gauge_grams, 100)}%"
+        style.width="{min(100 * grams / hardest_pull_grams, 100)}%"
         style.background-color={color}
       ></span>
     </span>

@@ -6,7 +6,8 @@ import ./stage { gravity }
 import ./vector { Vector }
 
 const pull_per_pixel = 5.0 * gravity
-const hardest_pull = 500.0 * gravity
+pub const hardest_pull_grams = 2000
+const hardest_pull = F64(hardest_pull_grams) / stage.grams_per_strip * gravity
 const steadiness = 0.9
 
 // A pointer moves in jumps, so the hand covers this share of the way to it in each step.

@@ -69,6 +69,14 @@ test "all four bolts can be lowered onto one pile, which comes to rest" {
 
   play(edit seller, 15.0)
   expect seller.stall.cloth.stock.wound == [0, 0, 0, 0] and seller.is_at_rest
+
+  // The bottom of this pile is too heavy to shift, so she has to choose a fold that isn't.
+  seller.start(:tug)
+  play(edit seller, 0.1)
+  joint = seller.stall.hand?.joint else panic("she has found no fold")
+  start = seller.stall.place(joint)
+  play(edit seller, 3.0)
+  expect seller.stall.place(joint).x > start.x + 50.0
 }
 
 test "after rough handling, the cloth settles with every strip its own length" {

@@ -49,16 +49,14 @@ pub fn Stall.tug(self) -> Tug? {
   holding.tug(@place(holding.joint), @finish)
 }
 
-pub fn Stall.has_pile(self) -> Bool {
-  @touching.count(contact => contact.strip is not none and contact.push > 0.0) > 40
-}
+pub fn Stall.has_pile(self) -> Bool { @touching.count(contact => contact.strip is not none) > 40 }
 
-// The buried joint that has the most pressing on it.
+// The buried joint that has the most pressing on it, of those that a hand can easily shift.
 pub fn Stall.deep_fold(self) -> Size? {
   joints = List.filled_by(@cloth.points.size / 4, at => Size(at * 4))
   tugs =
     joints.filter_map(joint => Hand(joint, @place(joint), @touching).tug(@place(joint), @finish))
-  tugs.max_by(tug => tug.load)?.joint
+  tugs.filter(tug => tug.friction() < hand.hardest_pull_grams / 2).max_by(tug => tug.load)?.joint
 }
 
 pub fn Stall.pinch(edit self, joint: Size) { @hand = Hand(joint, @place(joint), @touching) }
