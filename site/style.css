@@ -16,7 +16,7 @@ main {
   display: grid;
   grid-template-columns: 1fr auto;
   gap: 10px;
-  width: min(100%, max(62rem, (100dvh - 14rem) * 1280 / 680));
+  width: min(100%, max(62rem, (100dvh - 14.5rem) * 1280 / 680));
   margin: 0 auto;
   padding: 10px 16px;
   background: none;
@@ -84,9 +84,9 @@ hgroup p { margin: 0; font-size: 0.85rem; color: #cfc6e6 }
 .bolt:hover { background: #ffffff1c }
 .bolt[aria-pressed="true"] { border-color: var(--marigold) }
 .bolt small { color: #cfc6e6; font-variant-numeric: tabular-nums }
-.swatch { flex: none; width: 50px; height: 50px; border-radius: 7px }
+.swatch { flex: none; width: 62px; height: 62px; border-radius: 7px }
 .about { display: grid; flex: 1; gap: 3px; min-width: 0 }
-.name { overflow: hidden; white-space: nowrap; text-overflow: ellipsis }
+.name { display: grid; line-height: 1.15 }
 .bar { display: block; height: 5px; overflow: hidden; border-radius: 3px; background: #ffffff24 }
 .bar span { display: block; height: 100% }
 
@@ -104,5 +104,7 @@ hgroup p { margin: 0; font-size: 0.85rem; color: #cfc6e6 }
 @media (max-width: 36rem) {
   .caption { top: 6px; right: 6px; padding: 3px 8px; font-size: 0.72rem }
   .scene { aspect-ratio: 800 / 680 }
+  .moves .row, .moves .segmented, .moves button { flex: auto }
+  .moves .row button { min-width: 30% }
   .scene canvas { left: -22%; width: 160% }
 }

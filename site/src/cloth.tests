@@ -41,9 +41,9 @@ test "a strip isn't unwound through a layer, nor a hem put on one" {
 test "a tugged fold stays until the pull beats its friction, wherever it's sent" {
   var cloth = two_layers(), targets = copy cloth.points
   targets[5] = point(22, 10)
-  cloth.move_to(targets, tug: Tug { joint: 5, pull: 70, load: 100, finish: :washed })
+  cloth.move_to(targets, tug: Tug { joint: 5, pull: 16, load: 100, finish: :washed })
   expect cloth.points[5] == point(20, 10)
-  cloth.move_to(targets, tug: Tug { joint: 5, pull: 71, load: 100, finish: :washed })
+  cloth.move_to(targets, tug: Tug { joint: 5, pull: 17, load: 100, finish: :washed })
   expect cloth.points[5] == point(22, 10)
 }
 

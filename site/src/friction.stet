@@ -1,10 +1,10 @@
 // Coulomb's law, for one place where two layers touch and for a whole fold that's being tugged.
 
-// Starch makes new cotton stiff and slick, and washing takes it out. The bending length is about
+// Wax leaves new cotton stiff and tacky, and washing takes it out. The bending length is about
 // how far the cloth can stick out before it droops, in pixels.
 pub table Finish | label: Str      | grip_percent: u8 | bending_length: F64 {
   stiff          | "Stiff and new" | 45               | 33.0
-  washed         | "Washed soft"   | 70               | 15.0
+  washed         | "Washed soft"   | 16               | 18.0
 }
 
 // The part of a pull that friction cancels, where it can give no more than the limit.
@@ -30,10 +30,10 @@ pub fn Tug.beats_friction(self) -> Bool {
   @pull > @friction()
 }
 
-// Piling more on a fold, pulling it less or washing it never sets it free.
+// Piling more on a fold, pulling it less or making it tackier never sets it free.
 pub proof fn held_folds_stay_held(held: Tug, other: Tug) {
   require not held.beats_friction()
   require other.pull <= held.pull and other.load >= held.load
-  require other.finish == held.finish or other.finish == :washed
+  require other.finish == held.finish or other.finish == :stiff
   claim not other.beats_friction()
 }

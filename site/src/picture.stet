@@ -90,8 +90,10 @@ fn Picture.paint_slab_edge(self) {
 
 fn Picture.paint_bolt_side(self, shown: ShownBolt) {
   (back, front, length) = (shown.back, shown.front, depth * 0.98)
-  brush.polygon(@pen, [back, front, front + length, back + length, back], "#dcc391")
-  brush.stroke(@pen, "#dcc391", 2.0 * bare_radius - 3.0)
+  brush.path(@pen, [back, front, front + length, back + length, back])
+  brush.stroke(@pen, "#8a6a3e", 2.0 * bare_radius - 3.0)
+  brush.stroke(@pen, "#d9bf8b", 2.0 * bare_radius - 5.5)
+  brush.fill(@pen, "#d9bf8b")
   @paint_panels(drape.wound_panels(shown.id, shown.spiral)
     .map(panel => Showing { panel, share: 1.0 }))
 }

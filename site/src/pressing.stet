@@ -8,7 +8,7 @@ import ./vector { Vector }
 // Cloth is a little spongy, which lets a pile share out its weight and come to rest.
 const sponginess = 0.02
 
-// The counter's edge and the bolt are smoother than the mat or a fold.
+// The counter's edge and the bolt are smooth, whatever the cloth's finish.
 const smooth_grip = 0.2
 
 // Starts each contact with the forces that it had a step ago, so a pile doesn't have to find its

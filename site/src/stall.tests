@@ -28,6 +28,9 @@ test "a whole bolt piles up in folds, which are broader in new cotton than in wa
   (stiff, washed) = (paid_out(:stiff), paid_out(:washed))
   expect stiff.wound() == 0 and not stiff.is_attached()
   expect fold_count(stiff) >= 10
+
+  // Washed cloth spreads into a puddle, and doesn't stand in a tower.
+  expect 217.all_below(at => washed.place(at).y > stage.ground - 90.0)
   expect fold_count(washed) * 2 >= fold_count(stiff) * 3
 }
 
@@ -46,13 +49,14 @@ fn pinched_deep(finish: Finish) -> (Stall, Size) {
 
 test "a buried fold holds against a light pull, and a hard one drags the layers above it" {
   set_time_limit(120s)
-  (pile, joint) = pinched_deep(each(:stiff, :washed))
+  (finish, pixels, grams) = each((Finish.stiff, 8.0, 160), (Finish.washed, 4.0, 80))
+  (pile, joint) = pinched_deep(finish)
   var stall = copy pile
 
   // The hand pulls with 20 grams for each pixel that it moves.
-  stall.move_hand(pile.place(joint) + Vector(8.0, 0.0))
+  stall.move_hand(pile.place(joint) + Vector(pixels, 0.0))
   run(edit stall, 1.0)
-  expect stall.tug() is some(tug) and tug.pull == 160 and tug.friction() > 160
+  expect stall.tug() is some(tug) and tug.pull == grams and tug.friction() > grams
   expect stall.place(joint) == pile.place(joint)
   expect 217.all_below(at => (stall.place(at) - pile.place(at)).length() < 2.0)
 
