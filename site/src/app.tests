@@ -157,3 +157,26 @@ test "the gauge shows a buried fold holding, and then giving to a harder pull" {
   tab.pointer_up()
   expect is_covered(tab, 900.0, 600.0) and tab.count(css(".force")) == 0
 }
+
+// How much redder than green the hanging cloth is, on the whole.
+fn redness(tab: BrowserTab) -> Int {
+  zoom = scale(tab)
+  colors = List.filled_by(
+    24,
+    at => tab.color_at(
+      css(".cloth"),
+      (440.0 + 7.0 * F64(at)) * zoom,
+      (300.0 + 3.0 * F64(at)) * zoom,
+    ),
+  )
+  colors.sum(color => color.r - color.g) / 24
+}
+
+test "the cloth is painted in the print of the bolt that it comes from" {
+  set_time_limit(120s)
+  tab = opened()
+  expect redness(tab) > 20
+  tab.click(bolt_button(1))
+  wait(4s)
+  expect redness(tab) < 0
+}

@@ -29,6 +29,12 @@ pub fn Cloth.move_to(edit self, take targets: List<Point>, tug: Tug? = none) {
     fold.beats_friction()
   }
 
+  // Nothing else holds a move up.
+  claim if (tug is none or (tug is some(fold) and fold.beats_friction()))
+      and clashes(@stock.joints, old @points, old targets).is_empty() {
+    @points == old targets
+  }
+
   if tug is some(fold) and not fold.beats_friction() { targets[fold.joint] = @points[fold.joint] }
   @move_where_clear(targets)
 }
