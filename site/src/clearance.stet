@@ -167,6 +167,8 @@ proof fn parted_points_differ(
     a_end = mix(axis.measure(a.before.end), axis.measure(a.after.end), time)
     b_start = mix(axis.measure(b.before.start), axis.measure(b.after.start), time)
     b_end = mix(axis.measure(b.before.end), axis.measure(b.after.end), time)
+
+    // Each strip's ends are on its own side of the fence, so all the points between them are too.
     prove a_start <= fence and a_end <= fence
     prove b_start > fence and b_end > fence
     near = mix(a_start, a_end, on_a)
@@ -174,7 +176,9 @@ proof fn parted_points_differ(
     prove near <= fence * whole(on_a)
     prove far > fence * whole(on_b)
     prove near * whole(on_b) < far * whole(on_a)
+
+    // These are the two points' measures along the axis, which would be equal if they met.
     prove near == axis.x * x_at(a, time, on_a) + axis.y * y_at(a, time, on_a)
-    prove far == axis.x * x_at(b, time, on_b) + axis.y * y_at(b, time, on_b)
+      and far == axis.x * x_at(b, time, on_b) + axis.y * y_at(b, time, on_b)
   }
 }

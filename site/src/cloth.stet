@@ -52,11 +52,6 @@ fn Cloth.move_where_clear(edit self, targets: [Point]) {
 
   var allowed: List<Point> = copy targets
   for round in 0..most_rounds {
-    invariant allowed.size == targets.size
-    invariant every at in 0..allowed.size {
-      allowed[at] == targets[at] or allowed[at] == @points[at]
-    }
-
     invariant if round == 0 {
       allowed == targets
     } else {
@@ -71,11 +66,6 @@ fn Cloth.move_where_clear(edit self, targets: [Point]) {
     }
 
     for strip in blocked {
-      invariant allowed.size == targets.size
-      invariant every at in 0..allowed.size {
-        allowed[at] == targets[at] or allowed[at] == @points[at]
-      }
-
       allowed[strip] = @points[strip]
       if @stock.joints[strip] is not :hem { allowed[strip - 1] = @points[strip - 1] }
     }

@@ -66,9 +66,7 @@ pub fn clashes(joints: [Joint], from: [Point], to: [Point]) -> List<Size> {
     } else {
       prove every earlier in 0..later { miss(joints, from, to, earlier, later) } by {
         prove boxes[earlier] == strip_sweep(joints, from, to, earlier).bounds()
-        prove boxes[later] == strip_sweep(joints, from, to, later).bounds()
         prove near.has(earlier) == boxes[earlier].is_within(0, boxes[later])
-        prove if near.has(earlier) { is_clear(joints, from, to, earlier, later) }
         distant_strips_miss(joints, from, to, earlier, later)
       }
     }

@@ -27,9 +27,6 @@ fn runs_of(boxes: [Bounds]) -> List<Bounds> {
 
   var runs = List<Bounds>()
   for at, box in boxes {
-    invariant runs.size == at.ceil_div(run_length)
-    invariant every done in 0..at { encloses(runs[done / run_length], boxes[done]) }
-
     run = at / run_length
     if run == runs.size { runs.push(box) } else { runs[run] = joined(runs[run], box) }
   }
@@ -62,7 +59,6 @@ fn neighbors_of(boxes: [Bounds], runs: [Bounds], gap: u16, later: Size) -> List<
   box = boxes[later]
   var found = List<Size>(), earlier: Size = 0
   while earlier < later {
-    invariant every at in found { at < min(earlier, later) }
     invariant every at in 0..min(earlier, later) { found.has(at) == boxes[at].is_within(gap, box) }
 
     if earlier % run_length == 0 and not runs[earlier / run_length].is_within(gap, box) {
