@@ -79,15 +79,15 @@ test "all four bolts can be lowered onto one pile, which comes to rest" {
   expect seller.stall.place(joint).x > start.x + 50.0
 }
 
-test "after rough handling, the cloth settles with every strip its own length" {
-  set_time_limit(300s)
-  var rng = random.new(each(0..6)), seller = ready()
+// Presses buttons and jerks the cloth about at random, for some twenty seconds.
+fn handled_roughly(seed: Int, moves: [Move]) -> Seller {
+  var rng = random.new(seed), seller = ready()
   for _ in 0..60 {
     count = seller.stall.cloth.points.size
     match rng.below(8) {
       0 => seller.take_bolt(rng.below(4))
       1 => seller.set_finish(Finish.all[rng.below(2)])
-      2 | 3 => seller.start(Move.all[rng.below(5)])
+      2 | 3 => seller.start(moves[rng.below(moves.size)])
       4 | 5 if count > 0 => seller.hand_over(rng.below(count))
       else => {}
     }
@@ -96,6 +96,10 @@ test "after rough handling, the cloth settles with every strip its own length" {
     play(edit seller, rng.float() * 0.7)
   }
 
+  seller
+}
+
+fn expect_to_settle(take seller: Seller) {
   seller.stop()
   play(edit seller, 20.0)
   expect seller.is_at_rest
@@ -107,6 +111,17 @@ test "after rough handling, the cloth settles with every strip its own length" {
       expect (place - seller.stall.place(at - 1)).length().is_near(10.0, 0.3)
     }
   }
+}
+
+test "after rough handling, the cloth settles with every strip its own length" {
+  set_time_limit(300s)
+  expect_to_settle(handled_roughly(each(0..6), Move.all[..5]))
+}
+
+// These once stretched strips to many yards, and sent them through the mat.
+test "cloth that's jerked into a jam doesn't tear itself apart" {
+  set_time_limit(300s)
+  expect_to_settle(handled_roughly(each(4, 82), Move.all))
 }
 
 test "the fold that she tugs stays put while her pull is light, and then comes out" {

@@ -215,6 +215,14 @@ fn Stall.carry_out(edit self, moving: Motion) {
     if @cloth.points[at] != target { @velocities[at] = Vector {} }
   }
 
+  if @cloth.points != targets { @forget_forces() }
   @bolt.spin = moving.spin
   @bolt.turn()
+}
+
+// Each step starts from the forces of the last. Those against a joint that has had to wait would
+// grow without end, and tear the cloth.
+fn Stall.forget_forces(edit self) {
+  @tensions.fill(0.0)
+  for edit contact in @touching { (contact.push, contact.rub) = (0.0, 0.0) }
 }
