@@ -20,19 +20,19 @@ pub spec fn is_share(share: Share) -> Bool {
 }
 
 // The number that's this share of the way from one to another, times the share's denominator.
-spec fn mix(from: Int, to: Int, share: Share) -> Int { from * share.left + to * share.done }
+pub spec fn mix(from: Int, to: Int, share: Share) -> Int { from * share.left + to * share.done }
 
-spec fn x_at(sweep: Sweep, time: Share, along: Share) -> Int {
+pub spec fn x_at(sweep: Sweep, time: Share, along: Share) -> Int {
   start = mix(sweep.before.start.x, sweep.after.start.x, time)
   mix(start, mix(sweep.before.end.x, sweep.after.end.x, time), along)
 }
 
-spec fn y_at(sweep: Sweep, time: Share, along: Share) -> Int {
+pub spec fn y_at(sweep: Sweep, time: Share, along: Share) -> Int {
   start = mix(sweep.before.start.y, sweep.after.start.y, time)
   mix(start, mix(sweep.before.end.y, sweep.after.end.y, time), along)
 }
 
-spec fn whole(share: Share) -> Int { share.done + share.left }
+pub spec fn whole(share: Share) -> Int { share.done + share.left }
 
 spec fn meet_at(a: Sweep, b: Sweep, time: Share, on_a: Share, on_b: Share) -> Bool {
   is_share(time)
@@ -54,10 +54,10 @@ pub spec fn never_meet(a: Sweep, b: Sweep) -> Bool {
 }
 
 // A direction, of any length.
-data Axis { x: Span, y: Span }
-type Span = i32 where -2 * farthest <= it <= 2 * farthest
+pub data Axis { x: Span, y: Span }
+pub type Span = i32 where -2 * farthest <= it <= 2 * farthest
 
-fn Axis.measure(self, point: Point) -> Int { Int(@x) * point.x + Int(@y) * point.y }
+pub fn Axis.measure(self, point: Point) -> Int { Int(@x) * point.x + Int(@y) * point.y }
 
 fn Axis.parts(self, near: Segment, far: Segment) -> Bool {
   max(@measure(near.start), @measure(near.end)) < min(@measure(far.start), @measure(far.end))
@@ -71,9 +71,9 @@ fn Axis.keeps_apart(self, a: Sweep, b: Sweep) -> Bool {
   @parts(b.before, a.before) and @parts(b.after, a.after)
 }
 
-fn Segment.normal(self) -> Axis { Axis { x: @start.y - @end.y, y: @end.x - @start.x } }
+pub fn Segment.normal(self) -> Axis { Axis { x: @start.y - @end.y, y: @end.x - @start.x } }
 
-fn between(from: Point, to: Point) -> Axis { Axis { x: to.x - from.x, y: to.y - from.y } }
+pub fn between(from: Point, to: Point) -> Axis { Axis { x: to.x - from.x, y: to.y - from.y } }
 
 // This errs on the safe side: it may turn down a move in which the strips only just miss.
 pub fn stay_clear(a: Sweep, b: Sweep) -> Bool {
