@@ -1,28 +1,46 @@
 // The unwound cloth, and where it lies. The physics only proposes moves. This file decides them, so
-// no fling, however wild, can put one layer through another.
+// no fling, however wild, can put one layer through another, or into the bolt.
 import ./clearance { Point, Segment, stay_clear }
-import ./crossings { clashes, ends_clear, passes_clear, strip_sweep }
+import ./core { Core, stays_out }
+import ./crossings {
+  clashes, ends_clear, ends_outside, intruders, passes_clear, passes_outside, strip_sweep,
+}
 import ./friction { Tug }
 import ./stock { BoltId, Joint, Stock }
 
 // Holding one joint back may put it in another's way. After this many rounds, nothing moves.
 const most_rounds = 24
 
-pub type Cloth { pub readonly stock: Stock = Stock(), pub readonly points: List<Point> = [] }
+pub type Cloth {
+  pub readonly stock: Stock = Stock(),
+  pub readonly points: List<Point> = [],
+
+  // The solid part of the bolt that's in use. Each change to the cloth says where that is now.
+  pub readonly core: Core? = none,
+}
   claim @points.size == @stock.joints.size
   // No two layers touch or cross.
   claim passes_clear(@stock.joints, @points, @points)
+  // No loose cloth is inside the bolt.
+  claim passes_outside(@stock.joints, @points, @points, @core, @core)
 
-pub fn Cloth.new() -> Cloth { Cloth {} }
+pub fn Cloth.new(core: Core? = none) -> Cloth { Cloth { core } }
 
-// This is the only way to move cloth that has been unwound.
-pub fn Cloth.move_to(edit self, take targets: List<Point>, tug: Tug? = none) {
+// This is the only way to move cloth that has been unwound. Returns false if the bolt has to wait.
+pub fn Cloth.move_to(
+  edit self,
+  take targets: List<Point>,
+  tug: Tug? = none,
+  core: Core? = none,
+) -> Bool {
   require targets.size == @points.size
   require if tug is some(fold) { fold.joint < @points.size }
   claim identical(@stock, old @stock)
+  claim @core == if result { core } else { old @core }
 
-  // Layers never pass through each other.
+  // Layers never pass through each other, nor into the bolt.
   claim passes_clear(@stock.joints, old @points, @points)
+  claim passes_outside(@stock.joints, old @points, @points, old @core, @core)
 
   // A buried fold slides only when the pull beats the friction on it.
   claim if tug is some(fold) and @points[fold.joint] != (old @points)[fold.joint] {
@@ -31,55 +49,84 @@ pub fn Cloth.move_to(edit self, take targets: List<Point>, tug: Tug? = none) {
 
   // Nothing else holds a move up.
   claim if (tug is none or (tug is some(fold) and fold.beats_friction()))
-      and clashes(@stock.joints, old @points, old targets).is_empty() {
-    @points == old targets
+      and (old self).obstructed(old targets, core).is_empty() {
+    result and @points == old targets
   }
 
   if tug is some(fold) and not fold.beats_friction() { targets[fold.joint] = @points[fold.joint] }
-  @move_where_clear(targets)
+  if @move_where_clear(targets, core) { return true }
+  _ = @move_where_clear(targets, copy @core)
+  false
 }
 
-// Moves each joint to its target, apart from those that have to wait for a layer in their way.
-fn Cloth.move_where_clear(edit self, targets: [Point]) {
+// The strips that might meet another, or the bolt, on the way to their targets.
+fn Cloth.obstructed(self, targets: [Point], core: Core?) -> List<Size> {
+  proved require targets.size == @points.size
+
+  clashes(@stock.joints, @points, targets) + intruders(@stock.joints, @points, targets, @core, core)
+}
+
+// Moves the bolt, and each joint to its target, apart from those that have to wait for something in
+// their way. If no waiting will do, nothing moves, and this returns false.
+fn Cloth.move_where_clear(edit self, targets: [Point], core: Core?) -> Bool {
   require targets.size == @points.size
   claim identical(@stock, old @stock)
+  claim if result { @core == core } else { identical(self, old self) }
   claim passes_clear(@stock.joints, old @points, @points)
+  claim passes_outside(@stock.joints, old @points, @points, old @core, @core)
   claim every at in 0..@points.size {
     @points[at] == targets[at] or @points[at] == (old @points)[at]
   }
 
-  claim if clashes(@stock.joints, old @points, targets).is_empty() { @points == targets }
+  claim if (old self).obstructed(targets, core).is_empty() { result and @points == targets }
 
   var allowed: List<Point> = copy targets
   for round in 0..most_rounds {
     invariant if round == 0 {
       allowed == targets
     } else {
-      not clashes(@stock.joints, @points, targets).is_empty()
+      not @obstructed(targets, core).is_empty()
     }
 
-    blocked = clashes(@stock.joints, @points, allowed)
+    blocked = @obstructed(allowed, core)
     if blocked.is_empty() {
       proof ends_clear(@stock.joints, @points, allowed)
-      @points = allowed
-      return
+      proof ends_outside(@stock.joints, @points, allowed, @core, core)
+      (@points, @core) = (allowed, core)
+      return true
     }
 
+    tried = copy allowed
     for strip in blocked {
       allowed[strip] = @points[strip]
       if @stock.joints[strip] is not :hem { allowed[strip - 1] = @points[strip - 1] }
     }
+
+    if allowed == tried { return false }
   }
+
+  false
+}
+
+// Whether the cloth, as it lies, is clear of a bolt that has grown or shrunk.
+fn Cloth.is_outside(self, core: Core?) -> Bool {
+  claim if result { passes_outside(@stock.joints, @points, @points, core, core) }
+
+  intruders(@stock.joints, @points, @points, core, core).is_empty()
 }
 
 // Whether a new joint could go at this point. If it's woven on, so could the strip that leads to
 // it.
-fn Cloth.has_room(self, point: Point, is_woven_on: Bool) -> Bool {
+fn Cloth.has_room(self, point: Point, is_woven_on: Bool, core: Core?) -> Bool {
   tip = Segment { start: point, end: point }
   strip = if is_woven_on and @points.last() is some(start) {
     Segment { start, end: point }
   } else {
     tip
+  }
+
+  if core is some(solid) and not stays_out(strip.at_rest(), solid.board.at_rest(), solid.radius) {
+    return false
   }
 
   @points.size.all_below(at => {
@@ -91,37 +138,51 @@ fn Cloth.has_room(self, point: Point, is_woven_on: Bool) -> Bool {
 // Puts the free end of a bolt at a point, unless there's cloth there.
 pub fn Cloth.begin(edit self, bolt: BoltId, point: Point) -> Bool {
   claim if result { @points == old @points + [point] } else { identical(self, old self) }
+  claim @core == old @core and @stock.wound == old @stock.wound
 
-  if not @has_room(point, false) { return false }
+  if not @has_room(point, false, @core) { return false }
   @stock.begin(bolt)
   @points.push(point)
   true
 }
 
 // Lays the next strip from the last joint to a point, unless there's none or cloth is in the way.
-pub fn Cloth.unwind(edit self, point: Point) -> Bool {
-  claim if result { @points == old @points + [point] } else { identical(self, old self) }
-
-  if not @has_room(point, true) or not @stock.unwind() { return false }
-  @points.push(point)
-  true
-}
-
-pub fn Cloth.rewind(edit self) -> Bool {
+pub fn Cloth.unwind(edit self, point: Point, core: Core? = none) -> Bool {
   claim if result {
-    @points == (old @points)[..old @points.size - 1]
+    @points == old @points + [point] and @core == core
   } else {
     identical(self, old self)
   }
 
-  if not @stock.rewind() { return false }
+  if not @has_room(point, true, core) or not @is_outside(core) or not @stock.unwind() {
+    return false
+  }
+
+  @points.push(point)
+  @core = core
+  true
+}
+
+// Puts the last strip back on the bolt, unless there's none or the bolt has no room to grow.
+pub fn Cloth.rewind(edit self, core: Core? = none) -> Bool {
+  claim if result {
+    @points == (old @points)[..old @points.size - 1] and @core == core
+  } else {
+    identical(self, old self)
+  }
+
+  if not @is_outside(core) or not @stock.rewind() { return false }
   _ = @points.pop()
+  @core = core
   true
 }
 
 pub fn Cloth.cut(edit self) {
-  claim @stock.open is none and @stock.wound == old @stock.wound
+  claim @stock.open is none and @stock.wound == old @stock.wound and @core == old @core
 
   @stock.cut()
   @points.truncate(@stock.joints.size)
 }
+
+// A bolt that has gone back to the stack is out of the cloth's way.
+pub fn Cloth.put_bolt_away(edit self) { @core = none }

@@ -17,7 +17,7 @@ test "a joint that would go through a layer waits, and the others move" {
   var cloth = two_layers(), targets = copy cloth.points
   targets[0] = point(2, 50)
   targets[2] = point(22, -3)
-  cloth.move_to(targets)
+  _ = cloth.move_to(targets)
   expect cloth.points[0] == point(0, 0) and cloth.points[2] == point(22, -3)
 }
 
@@ -25,7 +25,7 @@ test "a free end can't crease through the strip beside it" {
   var cloth = two_layers(), targets = copy cloth.points
   for place in [point(17, -7), point(10, -10), point(5, -2), point(5, 2)] {
     targets[2] = place
-    cloth.move_to(targets)
+    _ = cloth.move_to(targets)
   }
 
   expect cloth.points[2] == point(5, -2)
@@ -41,10 +41,46 @@ test "a strip isn't unwound through a layer, nor a hem put on one" {
 test "a tugged fold stays until the pull beats its friction, wherever it's sent" {
   var cloth = two_layers(), targets = copy cloth.points
   targets[5] = point(22, 10)
-  cloth.move_to(targets, tug: Tug { joint: 5, pull: 16, load: 100, finish: :washed })
+  _ = cloth.move_to(targets, tug: Tug { joint: 5, pull: 16, load: 100, finish: :washed })
   expect cloth.points[5] == point(20, 10)
-  cloth.move_to(targets, tug: Tug { joint: 5, pull: 17, load: 100, finish: :washed })
+  _ = cloth.move_to(targets, tug: Tug { joint: 5, pull: 17, load: 100, finish: :washed })
   expect cloth.points[5] == point(22, 10)
+}
+
+// A bolt whose board is level, and begins at (0, y).
+fn core_at(y: i32, radius: u16 = 8) -> Core {
+  Core { board: Segment { start: point(0, y), end: point(20, y) }, radius }
+}
+
+test "a joint that would enter the bolt waits, and the others move" {
+  var cloth = two_layers(), targets = copy cloth.points
+  expect cloth.move_to(targets, core: core_at(-20))
+  targets[0] = point(0, -12)
+  targets[2] = point(20, -11)
+  expect cloth.move_to(targets, core: core_at(-20))
+  expect cloth.points[0] == point(0, 0) and cloth.points[2] == point(20, -11)
+}
+
+test "a bolt waits for the cloth that it would come down on, and follows it once it moves" {
+  var cloth = two_layers(), targets = copy cloth.points
+  expect cloth.move_to(targets, core: core_at(-20))
+  targets[5] = point(20, 12)
+  expect not cloth.move_to(targets, core: core_at(each(-8, 50)))
+  expect cloth.core == core_at(-20) and cloth.points == targets
+
+  targets = cloth.points.map(place => point(place.x, place.y + 5))
+  expect cloth.move_to(targets, core: core_at(-8))
+  expect cloth.core == core_at(-8) and cloth.points == targets
+}
+
+test "a bolt doesn't grow over loose cloth, and no strip or hem is put inside it" {
+  var cloth = two_layers()
+  expect cloth.move_to(copy cloth.points, core: core_at(30))
+  expect not cloth.unwind(point(20, 22), core: core_at(30))
+  expect not cloth.begin(2, point(10, 22))
+  expect not cloth.rewind(core: core_at(30, radius: 20))
+  expect cloth.rewind(core: core_at(30, radius: 19))
+  expect cloth.unwind(point(20, 21), core: core_at(30))
 }
 
 fn side(from: Point, to: Point, other: Point) -> Int {
@@ -72,7 +108,7 @@ test "no run of moves makes a crossing" (moves: List<[(i8, i8); 6]>) {
       6,
       at => point(cloth.points[at].x + steps[at].0 / 8, cloth.points[at].y + steps[at].1 / 8),
     )
-    cloth.move_to(targets)
+    _ = cloth.move_to(targets)
     expect not has_crossing(cloth)
   }
 }

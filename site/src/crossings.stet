@@ -1,5 +1,6 @@
-// Finds the strips that a move of the whole cloth might bring together.
+// Finds the strips that a move of the whole cloth might bring together, or take into the bolt.
 import ./clearance { Point, Segment, Sweep, never_meet, stay_clear }
+import ./core { Core, never_enters, stays_out }
 import ./neighbors
 import ./stock { Joint }
 
@@ -112,5 +113,48 @@ pub proof fn ends_clear(joints: [Joint], from: [Point], to: [Point]) {
       strip_sweep(joints, from, to, earlier),
       free_sweep(joints, from, to, earlier, later),
     )
+  }
+}
+
+// No strip enters the core at any moment, as its board comes from where it was.
+pub spec fn passes_outside(joints: [Joint], from: [Point], to: [Point], was: Core?, now: Core?) -> Bool {
+  from.size == joints.size and to.size == joints.size and every at in 0..joints.size {
+    if now is some(solid) {
+      never_enters(strip_sweep(joints, from, to, at), board_sweep(was, solid), solid.radius)
+    }
+  }
+}
+
+// A bolt that has only just been fetched counts as having been there all through the move.
+fn board_sweep(was: Core?, now: Core) -> Sweep {
+  Sweep { before: was?.board else now.board, after: now.board }
+}
+
+// The strips that might enter the core on the way.
+pub fn intruders(joints: [Joint], from: [Point], to: [Point], was: Core?, now: Core?) -> List<Size> {
+  proved require from.size == joints.size and to.size == joints.size
+  claim if result.is_empty() { passes_outside(joints, from, to, was, now) }
+  claim every at in result { at < joints.size }
+
+  solid = now else return []
+  board = board_sweep(was, solid)
+  var found = List<Size>()
+  for at in 0..joints.size {
+    if not stays_out(strip_sweep(joints, from, to, at), board, solid.radius) { found.push(at) }
+  }
+
+  found
+}
+
+pub proof fn ends_outside(joints: [Joint], from: [Point], to: [Point], was: Core?, now: Core?) {
+  require passes_outside(joints, from, to, was, now)
+  claim passes_outside(joints, to, to, now, now)
+
+  if now is some(solid) {
+    prove every at in 0..joints.size {
+      never_enters(strip_sweep(joints, to, to, at), solid.board.at_rest(), solid.radius)
+    } by {
+      core.out_at_the_end(strip_sweep(joints, from, to, at), board_sweep(was, solid), solid.radius)
+    }
   }
 }

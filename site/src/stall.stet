@@ -210,7 +210,7 @@ fn Stall.balance(edit self, edit moving: Motion) {
 fn Stall.carry_out(edit self, moving: Motion) {
   @velocities = moving.velocities.map(velocity => velocity.limited_to(stage.strip_length))
   targets = List.filled_by(@velocities.size, at => point_at(moving.places[at] + @velocities[at]))
-  @cloth.move_to(targets, tug: @tug())
+  _ = @cloth.move_to(targets, tug: @tug())
   for at, target in targets {
     if @cloth.points[at] != target { @velocities[at] = Vector {} }
   }
