@@ -2,6 +2,8 @@
 // and slaps down, and its foot skids back so that it stays at the counter's lip.
 import math { pi }
 
+import ./clearance { Segment }
+import ./core { Core }
 import ./stage { Clearing, cloth_thickness, gravity, strip_length }
 import ./stock { StripCount, strips_per_bolt }
 import ./vector { Vector }
@@ -16,6 +18,10 @@ const mass_per_strip = 0.1
 const spin_left_after_slap = 0.72
 const spin_lost_per_step = 0.002
 
+// The cloth's move was worked out for the bolt as it came down. If the bolt reared further than
+// this in the step of its slap, it would rise into that cloth.
+const highest_rebound = 0.02
+
 // Cloth comes free once its side of the bolt is within this angle of facing up.
 const peeling_angle = -0.9
 const gathering_angle = -1.2
@@ -24,6 +30,8 @@ const gathering_angle = -1.2
 pub fn radius_with(wound: Int) -> F64 {
   bare_radius + (full_radius - bare_radius) * F64(wound) / F64(strips_per_bolt)
 }
+
+pub fn height_in_stack(wound: StripCount) -> F64 { 2.0 * radius_with(wound) + 1.0 }
 
 // Where a joint is wound on: the way that it faces, clockwise from up, and how far along the board.
 data Seat { facing: F64, along: F64 }
@@ -99,7 +107,7 @@ pub fn Bolt.turn(edit self) {
   @tilt += @spin
   if 0.0 <= @tilt < pi { return }
   @flops += if @tilt < 0.0 { -1 } else { 1 }
-  @tilt = @tilt.floor_mod(pi)
+  @tilt = if @tilt < 0.0 { @tilt.floor_mod(pi) } else { min(@tilt - pi, highest_rebound) }
   @spin *= spin_left_after_slap
 }
 
@@ -133,12 +141,34 @@ fn Bolt.seat(self, inside: StripCount) -> Vector {
 
 pub fn Pose.middle(self) -> Vector { @back.toward(@front, 0.5) }
 
+pub fn Pose.shifted(self, shift: Vector) -> Pose {
+  Pose { ..self, back: @back + shift, front: @front + shift }
+}
+
+// Loose cloth may press half its thickness into the outer turn, and no further.
+pub fn Pose.core(self) -> Core {
+  board = Segment { start: stage.point_at(@back), end: stage.point_at(@front) }
+  Core { board, radius: stage.span_of(@radius - cloth_thickness / 2.0) }
+}
+
+// Moves a joint that has sunk into the bolt out to where its strips will clear the core.
+pub fn Pose.lifted_out(self, place: Vector) -> Vector {
+  least = (@radius - cloth_thickness / 2.0).hypot(0.55 * strip_length)
+  on_board = @on_board(place)
+  away = place - on_board
+  if away.dot(away) >= least * least { place } else { on_board + away.unit() * least }
+}
+
+fn Pose.on_board(self, place: Vector) -> Vector {
+  @back.toward(@front, place.share_along(@back, @front).clamp(0.0, 1.0))
+}
+
 // How far a point of the bolt goes for each radian that the bolt turns.
 pub fn Pose.lever(self, place: Vector) -> Vector { @drift + (place - @middle()).turned() }
 
 // The space under a rearing bolt counts as solid, so that it doesn't come down on its own cloth.
 pub fn Pose.nearest_core(self, place: Vector) -> Vector {
-  on_board = @back.toward(@front, place.share_along(@back, @front).clamp(0.0, 1.0))
+  on_board = @on_board(place)
   if place.y <= on_board.y { return on_board }
   raised = if @front.y < @back.y { @front } else { @back }
   edge = if place.x >= @front.x { @front } else if place.x <= @back.x { @back } else { raised }

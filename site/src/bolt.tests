@@ -34,3 +34,15 @@ test "a bolt that's past upright falls forward, and one that isn't falls back" {
 
   expect bolt.flops == flops
 }
+
+test "a bolt's core lies just inside its outer turn, however the bolt is tilted" (
+  wound: StripCount,
+  tenths: u8,
+) {
+  bolt = Bolt { ..Bolt(wound), tilt: F64(tenths % 32) / 10.0 }
+  (solid, root) = (bolt.pose(wound).core(), bolt.root(wound))
+  (back, front) = (stage.place_of(solid.board.start), stage.place_of(solid.board.end))
+  nearest = back.toward(front, root.share_along(back, front).clamp(0.0, 1.0))
+  expect (front - back).length().is_near(72.0, 0.01)
+  expect ((root - nearest).length() - F64(solid.radius) / 256.0).is_near(2.5, 0.15)
+}

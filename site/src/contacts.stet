@@ -33,7 +33,7 @@ pub data Contact {
 }
 
 // The contacts come in the order of their keys.
-pub fn find(motion: Motion, pose: Pose?) -> List<Contact> {
+pub fn find(motion: Motion, pose: Pose) -> List<Contact> {
   var found = List<Contact>()
   for later, near in nearby_strips(motion) {
     for earlier in near {
@@ -62,7 +62,7 @@ fn nearby_strips(motion: Motion) -> List<List<Size>> {
     Sweep { before, after: Segment { start: to[start], end: to[end] } }.bounds()
   })
 
-  neighbors.earlier_neighbors(boxes, u16(point_at(Vector(cloth_thickness + margin, 0.0)).x))
+  neighbors.earlier_neighbors(boxes, stage.span_of(cloth_thickness + margin))
 }
 
 fn room_for(gap: F64) -> F64 {
@@ -99,7 +99,7 @@ fn is_nearer_another(motion: Motion, place: Vector, strip: Size, level: F64) -> 
     and place.share_along(motion.places[strip - 2], motion.places[strip - 1]) <= 1.0
 }
 
-fn add_solids(edit found: List<Contact>, motion: Motion, joint: Size, pose: Pose?) {
+fn add_solids(edit found: List<Contact>, motion: Motion, joint: Size, pose: Pose) {
   place = motion.places[joint]
   reach = cloth_thickness / 2.0 + margin + motion.velocities[joint].length()
   for rank, solid in Solid.all {
@@ -107,12 +107,11 @@ fn add_solids(edit found: List<Contact>, motion: Motion, joint: Size, pose: Pose
     if clearing.distance < reach { found.push(with_solid(joint, rank, clearing)) }
   }
 
-  shape = pose else return
-  clearing = shape.clearing(place)
+  clearing = pose.clearing(place)
   if clearing.distance < reach and (joint + 1 < motion.places.size or motion.root is none) {
     found.push(Contact {
       ..with_solid(joint, Solid.all.size, clearing),
-      lever: shape.surface_lever(place),
+      lever: pose.surface_lever(place),
     })
   }
 }

@@ -42,6 +42,9 @@ pub fn stays_out(strip: Sweep, board: Sweep, radius: u16) -> Bool {
 
   (a, b) = (strip.before, board.before)
   keeps_out(b.normal(), strip, board, radius)
+    or keeps_out(board.after.normal(), strip, board, radius)
+    or keeps_out(halfway(b.normal(), board.after.normal()), strip, board, radius)
+    or keeps_out(halfway(a.normal(), strip.after.normal()), strip, board, radius)
     or keeps_out(a.normal(), strip, board, radius)
     or keeps_out(between(b.start, a.start), strip, board, radius)
     or keeps_out(between(b.start, a.end), strip, board, radius)
@@ -58,6 +61,7 @@ fn keeps_out(axis: Axis, strip: Sweep, board: Sweep, radius: u16) -> Bool {
   leads_by(axis, strip, board, radius) or leads_by(reversed(axis), strip, board, radius)
 }
 
+fn halfway(a: Axis, b: Axis) -> Axis { Axis { x: (a.x + b.x) / 2, y: (a.y + b.y) / 2 } }
 fn reversed(axis: Axis) -> Axis { Axis { x: -axis.x, y: -axis.y } }
 
 // How far all of the strip is beyond all of the board, times the length of the axis.

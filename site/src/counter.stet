@@ -1,10 +1,9 @@
 // Where each bolt is shown: the chosen one at the lip, and the others in a stack behind it.
-import ./bolt { Bolt, radius_with }
+import ./bolt { Bolt, height_in_stack }
+import ./stage { stack_shift }
 import ./stall { Stall }
 import ./stock { BoltId, StripCount, bolt_count }
 import ./vector { Vector }
-
-const stack_shift = -262.0
 
 pub data ShownBolt { id: BoltId, spiral: List<Vector>, back: Vector, front: Vector }
 
@@ -17,12 +16,10 @@ pub fn shown_bolts(stall: Stall) -> List<ShownBolt> {
     bolts.push(
       shown(id, Bolt(wound), wound, Vector(stack_shift + 22.0 - 18.0 * F64(bolts.size), -height))
     )
-    height += 2.0 * radius_with(wound) + 1.0
+    height += height_in_stack(wound)
   }
 
-  share = stall.arrival * stall.arrival * (3.0 - 2.0 * stall.arrival)
-  shift = Vector(stack_shift * (1.0 - share), -height * (1.0 - share.powi(3)))
-  bolts.push(shown(stall.chosen, stall.bolt, stall.wound(), shift))
+  bolts.push(shown(stall.chosen, stall.bolt, stall.wound(), stall.arrival.shift()))
   bolts
 }
 

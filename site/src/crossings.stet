@@ -117,7 +117,13 @@ pub proof fn ends_clear(joints: [Joint], from: [Point], to: [Point]) {
 }
 
 // No strip enters the core at any moment, as its board comes from where it was.
-pub spec fn passes_outside(joints: [Joint], from: [Point], to: [Point], was: Core?, now: Core?) -> Bool {
+pub spec fn passes_outside(
+  joints: [Joint],
+  from: [Point],
+  to: [Point],
+  was: Core?,
+  now: Core?,
+) -> Bool {
   from.size == joints.size and to.size == joints.size and every at in 0..joints.size {
     if now is some(solid) {
       never_enters(strip_sweep(joints, from, to, at), board_sweep(was, solid), solid.radius)
@@ -131,7 +137,13 @@ fn board_sweep(was: Core?, now: Core) -> Sweep {
 }
 
 // The strips that might enter the core on the way.
-pub fn intruders(joints: [Joint], from: [Point], to: [Point], was: Core?, now: Core?) -> List<Size> {
+pub fn intruders(
+  joints: [Joint],
+  from: [Point],
+  to: [Point],
+  was: Core?,
+  now: Core?,
+) -> List<Size> {
   proved require from.size == joints.size and to.size == joints.size
   claim if result.is_empty() { passes_outside(joints, from, to, was, now) }
   claim every at in result { at < joints.size }

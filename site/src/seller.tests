@@ -1,7 +1,61 @@
 import random
 
+import ./counter
+
 fn play(edit seller: Seller, seconds: F64) {
   for _ in 0..(seconds * F64(steps_per_second)).to_int_clamped() { seller.step() }
+}
+
+// The outer turn of the chosen bolt, just as it's painted.
+fn outer_turn(shown: Stall) -> List<Vector> {
+  bolt = counter.shown_bolts(shown).last() else panic("the chosen bolt is always shown")
+  middle = bolt.back.toward(bolt.front, 0.5)
+  var turn = List<Vector>(), angle = 0.0
+  for place in reverse bolt.spiral {
+    if turn.last() is some(last) {
+      angle += (last - middle).cross(place - middle)
+        .atan2((last - middle).dot(place - middle))
+        .abs()
+    }
+
+    if angle > tau { return turn }
+    turn.push(place)
+  }
+
+  // Less than a turn is left, and it has no inside.
+  []
+}
+
+// How far a place is inside a turn. This shares nothing with the core that the code keeps clear.
+fn depth_inside(turn: [Vector], place: Vector) -> F64 {
+  var is_inside = false, least = F64.infinity()
+  for at, start in turn {
+    end = turn[(at + 1) % turn.size]
+    spans = (start.y > place.y) != (end.y > place.y)
+    if spans and (place - start).cross(end - start) * (end.y - start.y) < 0.0 {
+      is_inside = not is_inside
+    }
+
+    nearest = start.toward(end, place.share_along(start, end).clamp(0.0, 1.0))
+    least = min(least, (place - nearest).length())
+  }
+
+  if is_inside { least } else { 0.0 }
+}
+
+// Plays, and checks sixty times a second that no cloth is in the bolt or the furniture, or torn.
+fn watch(edit seller: Seller, seconds: F64) {
+  for step in 0..(seconds * F64(steps_per_second)).to_int_clamped() {
+    seller.step()
+    if step % 8 != 0 or seller.is_at_rest { continue }
+    turn = outer_turn(seller.stall)
+    for at, joint in seller.stall.cloth.stock.joints {
+      place = seller.stall.place(at)
+      expect stage.Solid.all.all(solid => solid.clearing(place).distance > -0.01)
+      if place.y < stage.counter_top { expect depth_inside(turn, place) <= 2.5 }
+      if joint is not :hem { expect (place - seller.stall.place(at - 1)).length() < 60.0 }
+    }
+  }
 }
 
 fn ready() -> Seller {
@@ -40,7 +94,7 @@ test "winding back leaves only a short end hanging" {
   var seller = after_move(:lower, 4.0)
   expect seller.stall.wound() < 80
   seller.start(:wind_back)
-  play(edit seller, 8.0)
+  watch(edit seller, 8.0)
   expect seller.move is none and seller.stall.wound() >= 174 and not seller.can_make(:wind_back)
 }
 
@@ -93,7 +147,7 @@ fn handled_roughly(seed: Int, moves: [Move]) -> Seller {
     }
 
     seller.guide_hand(Vector(rng.float() * 1600.0 - 200.0, rng.float() * 900.0 - 100.0))
-    play(edit seller, rng.float() * 0.7)
+    watch(edit seller, rng.float() * 0.7)
   }
 
   seller
@@ -101,7 +155,7 @@ fn handled_roughly(seed: Int, moves: [Move]) -> Seller {
 
 fn expect_to_settle(take seller: Seller) {
   seller.stop()
-  play(edit seller, 20.0)
+  watch(edit seller, 20.0)
   expect seller.is_at_rest
   for at, joint in seller.stall.cloth.stock.joints {
     place = seller.stall.place(at)
@@ -122,6 +176,50 @@ test "after rough handling, the cloth settles with every strip its own length" {
 test "cloth that's jerked into a jam doesn't tear itself apart" {
   set_time_limit(300s)
   expect_to_settle(handled_roughly(each(4, 82), Move.all))
+}
+
+// These once pushed cloth deep into a turning bolt, and into one that was arriving.
+test "cloth that's thrown against a bolt stays outside its turns" {
+  set_time_limit(300s)
+  expect_to_settle(handled_roughly(each(102, 216, 362), Move.all))
+}
+
+// Each of these once left loose cloth some 20 pixels inside the bolt.
+test "winding back over another bolt's cloth takes no loose cloth into the turns" {
+  set_time_limit(300s)
+  var rng = random.new(each(30, 387, 1177)), seller = Seller()
+  seller.set_finish(Finish.all[rng.below(2)])
+  play(edit seller, 2.0)
+  seller.start([Move.lower, :fling, :snap][rng.below(3)])
+  play(edit seller, 1.0 + rng.float() * 6.0)
+  seller.take_bolt(1)
+  play(edit seller, 0.5 + rng.float() * 2.0)
+  for _ in 0..3 {
+    for _ in 0..=rng.below(3) {
+      seller.start([Move.lower, :fling, :snap, :fling, :tug][rng.below(5)])
+      play(edit seller, 0.2 + rng.float() * 1.5)
+    }
+
+    seller.start(:wind_back)
+    for _ in 0..8 {
+      if seller.move == :wind_back { watch(edit seller, 0.5) }
+    }
+  }
+}
+
+test "a bolt that's fetched while cloth is thrown across the counter still gets to the lip" {
+  set_time_limit(120s)
+  var seller = after_move(:lower, 3.0)
+  seller.hand_over(seller.stall.cloth.points.size - 20)
+  seller.guide_hand(Vector(400.0, 100.0))
+  watch(edit seller, 0.2)
+  seller.take_bolt(1)
+  seller.hand_over(seller.stall.cloth.points.size - 1)
+  seller.guide_hand(Vector(392.0, 290.0))
+  watch(edit seller, 2.0)
+  seller.stop()
+  watch(edit seller, 3.0)
+  expect seller.stall.has_bolt() and seller.stall.attached_strips() > 15
 }
 
 test "the fold that she tugs stays put while her pull is light, and then comes out" {

@@ -12,6 +12,9 @@ pub const counter_side = 226.0
 pub const slab_thickness = 20.0
 pub const mat_end = 1040.0
 
+// From a bolt at the lip to the stack of spare ones.
+pub const stack_shift = -262.0
+
 pub const steps_per_second = 480
 pub const gravity = 1800.0 / F64(steps_per_second * steps_per_second)
 
@@ -24,6 +27,8 @@ const points_per_pixel = 256.0
 pub fn place_of(point: Point) -> Vector { Vector(F64(point.x), F64(point.y)) / points_per_pixel }
 
 pub fn point_at(place: Vector) -> Point { Point { x: coordinate(place.x), y: coordinate(place.y) } }
+
+pub fn span_of(pixels: F64) -> u16 { u16(coordinate(pixels)) }
 
 fn coordinate(pixels: F64) -> clearance.Coordinate {
   i32((pixels * points_per_pixel + 0.5).floor().to_int_clamped(-farthest, farthest))
@@ -43,6 +48,14 @@ pub fn Solid.clearing(self, place: Vector) -> Clearing {
     :slab =>
       rounded(place, Vector(min(place.x, counter_lip - edge_radius), slab_middle), edge_radius)
   }
+}
+
+// Moves a joint that a jerk would take into something solid back to its surface.
+pub fn lifted_out(place: Vector) -> Vector {
+  inside = Vector(place.x.clamp(counter_side, mat_end), min(place.y, ground))
+  if inside.y > counter_top + slab_thickness or inside.x > counter_lip { return inside }
+  clearing = Solid.slab.clearing(inside)
+  inside - clearing.normal * min(clearing.distance, 0.0)
 }
 
 // The counter's edge is worn round, so that cloth slides over it.

@@ -1,7 +1,9 @@
 // The whole stall, a step at a time: the bolt on the counter, and all the cloth that's out.
+import ./arrival { Arrival }
 import ./bolt { Bolt, Pose }
 import ./cloth { Cloth }
 import ./contacts { Contact }
+import ./core { Core }
 import ./friction { Finish, Tug }
 import ./hand { Hand }
 import ./motion { Motion, Root }
@@ -12,7 +14,6 @@ import ./vector { Vector }
 import ./weave { Threads }
 
 const solver_rounds = 3
-const arrival_steps = 180.0
 
 // An end that's no longer than this is wound back when its bolt is put away, and not cut off.
 const longest_tucked_end = 54
@@ -21,12 +22,11 @@ const longest_tucked_end = 54
 const seat_tolerance = 4.0
 
 pub type Stall {
-  pub readonly cloth: Cloth = Cloth(),
+  pub readonly cloth: Cloth =
+    Cloth(core: core_of(Bolt(stock.strips_per_bolt), stock.strips_per_bolt, Arrival {})),
   pub readonly chosen: BoltId = 0,
   pub readonly bolt: Bolt = Bolt(stock.strips_per_bolt),
-
-  // How far the chosen bolt has come from the stack to the lip, from 0 to 1.
-  pub readonly arrival: F64 = 1.0,
+  pub readonly arrival: Arrival = Arrival {},
   pub readonly touching: List<Contact> = [],
   pub readonly hand: Hand? = none,
   pub finish: Finish = :stiff,
@@ -37,11 +37,15 @@ pub type Stall {
   tensions: List<F64> = [],
 }
 
+fn core_of(roll: Bolt, wound: StripCount, way: Arrival) -> Core {
+  roll.pose(wound).shifted(way.shift()).core()
+}
+
 pub fn Stall.new() -> Stall { Stall {} }
 
 pub fn Stall.wound(self) -> StripCount { @cloth.stock.wound[@chosen] }
 pub fn Stall.is_attached(self) -> Bool { @cloth.stock.open is not none }
-pub fn Stall.pose(self) -> Pose { @bolt.pose(@wound()) }
+pub fn Stall.pose(self) -> Pose { @bolt.pose(@wound()).shifted(@arrival.shift()) }
 pub fn Stall.place(self, joint: Size) -> Vector { place_of(@cloth.points[joint]) }
 
 pub fn Stall.tug(self) -> Tug? {
@@ -78,19 +82,30 @@ pub fn Stall.attached_strips(self) -> Int {
 // Puts the bolt away and fetches another. What's out is cut off, and stays in the pile.
 pub fn Stall.take_bolt(edit self, next: BoltId) {
   if next == @chosen { return }
+  @cloth.put_bolt_away()
   if @attached_strips() <= longest_tucked_end {
     while @cloth.rewind() {}
   }
 
   @cloth.cut()
   @fit_joints()
-  (@chosen, @arrival) = (next, 0.0)
+  (@chosen, @arrival) = (next, Arrival { progress: 0.0, stack_height: @height_without(next) })
   @bolt = Bolt(@wound())
 }
 
-// The seller brushes loose ends off the counter, and the next bolt waits until they've gone.
-fn Stall.clear_counter(edit self, edit moving: Motion) {
-  if @is_attached() { return }
+fn Stall.height_without(self, chosen: BoltId) -> F64 {
+  var height = 0.0
+  for id, wound in @cloth.stock.wound {
+    if id != chosen { height += bolt.height_in_stack(wound) }
+  }
+
+  height
+}
+
+// The seller brushes loose ends off the counter. Returns false if any are in the next bolt's way.
+fn Stall.clear_counter(self, edit moving: Motion) -> Bool {
+  if @is_attached() { return true }
+  behind = @pose().back.x
   var is_clear = true
   for at, place in moving.places {
     if place.y > stage.counter_top or place.x > stage.counter_lip + 2.0 * stage.strip_length {
@@ -98,24 +113,24 @@ fn Stall.clear_counter(edit self, edit moving: Motion) {
     }
 
     moving.velocities[at].x += 2.0 * stage.gravity
-    if place.x < stage.counter_lip { is_clear = false }
+    if behind < place.x < stage.counter_lip { is_clear = false }
   }
 
-  if is_clear or @arrival < 0.3 { @arrival = min(@arrival + 1.0 / arrival_steps, 1.0) }
+  is_clear
 }
 
-pub fn Stall.has_bolt(self) -> Bool { @arrival == 1.0 }
+pub fn Stall.has_bolt(self) -> Bool { @arrival.is_over() }
 
 pub fn Stall.step(edit self) {
   @pass_strips()
   @drive_bolt()
   var moving = @begin_motion()
   @pull_by_hand(edit moving)
-  @clear_counter(edit moving)
+  is_way_clear = @clear_counter(edit moving)
   weave.fall_through_air(edit moving)
   weave.resist_bending(edit moving, @finish)
   @balance(edit moving)
-  @carry_out(moving)
+  @carry_out(moving, @arrival.next(is_way_clear))
 }
 
 // Moves a strip between the bolt and the loose cloth, if the bolt has turned far enough.
@@ -126,9 +141,9 @@ fn Stall.pass_strips(edit self) {
   } else if @root_lag().length() > seat_tolerance {
     return
   } else if @bolt.frees_a_strip(wound) {
-    _ = @cloth.unwind(point_at(@bolt.root(wound - 1)))
-  } else if @bolt.gathers_a_strip(wound) {
-    _ = @cloth.rewind()
+    _ = @cloth.unwind(point_at(@bolt.root(wound - 1)), core: core_of(@bolt, wound - 1, @arrival))
+  } else if @bolt.gathers_a_strip(wound) and wound < stock.strips_per_bolt {
+    _ = @cloth.rewind(core: core_of(@bolt, wound + 1, @arrival))
   } else if @bolt.drops_the_tail(wound) {
     @cloth.cut()
   }
@@ -171,7 +186,11 @@ fn Stall.begin_motion(self) -> Motion {
     velocities: @velocities,
     woven: @cloth.stock.joints.map(joint => joint is not :hem),
     spin: if is_snagged { 0.0 } else { @bolt.spin },
-    give: if is_snagged or @feed is not none { 0.0 } else { 1.0 / bolt.inertia(@wound()) },
+    give: if is_snagged or @feed is not none or not @has_bolt() {
+      0.0
+    } else {
+      1.0 / bolt.inertia(@wound())
+    },
     root: @root(),
   }
 }
@@ -195,7 +214,7 @@ fn Stall.pull_by_hand(edit self, edit moving: Motion) {
 fn Stall.balance(edit self, edit moving: Motion) {
   threads = Threads(moving)
   threads.pull(edit moving, @tensions)
-  earlier = replace(edit @touching, contacts.find(moving, if @has_bolt() { @pose() } else { none }))
+  earlier = replace(edit @touching, contacts.find(moving, @pose()))
   pressing.carry_over(edit @touching, earlier, edit moving)
   for _ in 0..solver_rounds {
     threads.tighten(edit moving, edit @tensions)
@@ -207,22 +226,30 @@ fn Stall.balance(edit self, edit moving: Motion) {
   }
 }
 
-fn Stall.carry_out(edit self, moving: Motion) {
+fn Stall.carry_out(edit self, moving: Motion, way: Arrival) {
   @velocities = moving.velocities.map(velocity => velocity.limited_to(stage.strip_length))
-  targets = List.filled_by(@velocities.size, at => point_at(moving.places[at] + @velocities[at]))
-  _ = @cloth.move_to(targets, tug: @tug())
+  var turned = Bolt { ..@bolt, spin: moving.spin }
+  turned.turn()
+  pose = turned.pose(@wound()).shifted(way.shift())
+  targets = List.filled_by(
+    @velocities.size,
+    at => point_at(pose.lifted_out(stage.lifted_out(moving.places[at] + @velocities[at]))),
+  )
+  if @cloth.move_to(targets, tug: @tug(), core: core_of(turned, @wound(), way)) {
+    (@bolt, @arrival) = (turned, way)
+  } else {
+    @bolt.spin = 0.0
+  }
+
   for at, target in targets {
     if @cloth.points[at] != target { @velocities[at] = Vector {} }
   }
 
-  if @cloth.points != targets { @forget_forces() }
-  @bolt.spin = moving.spin
-  @bolt.turn()
+  if @cloth.points != targets { @forget_contacts() }
 }
 
-// Each step starts from the forces of the last. Those against a joint that has had to wait would
+// Each contact starts from its forces of a step ago. Those on a joint that has had to wait would
 // grow without end, and tear the cloth.
-fn Stall.forget_forces(edit self) {
-  @tensions.fill(0.0)
+fn Stall.forget_contacts(edit self) {
   for edit contact in @touching { (contact.push, contact.rub) = (0.0, 0.0) }
 }
