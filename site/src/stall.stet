@@ -36,6 +36,13 @@ pub type Stall {
   velocities: List<Vector> = [],
   tensions: List<F64> = [],
 }
+  claim @cloth.stock.open is none or @cloth.stock.open == @chosen
+  // The core that the cloth keeps out of is the chosen bolt's, once that has left the stack.
+  claim if @cloth.core is some(solid) {
+    solid == core_of(@bolt, @cloth.stock.wound[@chosen], @arrival)
+  } else {
+    @arrival.progress == 0.0
+  }
 
 fn core_of(roll: Bolt, wound: StripCount, way: Arrival) -> Core {
   roll.pose(wound).shifted(way.shift()).core()
@@ -82,20 +89,22 @@ pub fn Stall.attached_strips(self) -> Int {
 // Puts the bolt away and fetches another. What's out is cut off, and stays in the pile.
 pub fn Stall.take_bolt(edit self, next: BoltId) {
   if next == @chosen { return }
+  is_tucked = @attached_strips() <= longest_tucked_end
   @cloth.put_bolt_away()
-  if @attached_strips() <= longest_tucked_end {
+  if is_tucked {
     while @cloth.rewind() {}
   }
 
   @cloth.cut()
+  wound = @cloth.stock.wound
+  (@chosen, @bolt) = (next, Bolt(wound[next]))
+  @arrival = Arrival { progress: 0.0, stack_height: stack_height(wound, next) }
   @fit_joints()
-  (@chosen, @arrival) = (next, Arrival { progress: 0.0, stack_height: @height_without(next) })
-  @bolt = Bolt(@wound())
 }
 
-fn Stall.height_without(self, chosen: BoltId) -> F64 {
+fn stack_height(counts: [StripCount], chosen: BoltId) -> F64 {
   var height = 0.0
-  for id, wound in @cloth.stock.wound {
+  for id, wound in counts {
     if id != chosen { height += bolt.height_in_stack(wound) }
   }
 
