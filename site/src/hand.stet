@@ -14,8 +14,8 @@ const steadiness = 0.9
 const eagerness = 0.12
 const top_speed = 3.0
 
-// A fold is the cloth within this many strips of the pinch. It's buried if other cloth weighs on
-// the middle of it.
+// A fold is the cloth within this many strips of the pinch. It's buried if a layer lies over the
+// pinch, or if other cloth weighs on the middle of it.
 const fold_reach = 14
 const middle_reach = 7
 const burying_weight = 4.0 * gravity
@@ -30,12 +30,22 @@ pub type Hand {
   velocity: Vector = Vector {},
   load: F64,
   cover: F64,
-  is_buried: Bool,
+  is_weighed_down: Bool,
+  pub readonly is_buried: Bool,
 }
 
-pub fn Hand.new(joint: Size, place: Vector, touching: [Contact]) -> Hand {
+pub fn Hand.new(joint: Size, place: Vector, touching: [Contact], is_covered: Bool) -> Hand {
   (load, cover) = (load_on(joint, touching), cover_on(joint, touching))
-  Hand { joint, place, target: place, load, cover, is_buried: cover > burying_weight }
+  is_weighed_down = cover > burying_weight
+  Hand {
+    joint,
+    place,
+    target: place,
+    load,
+    cover,
+    is_weighed_down,
+    is_buried: is_covered or is_weighed_down,
+  }
 }
 
 // This is 1 if a contact's joint is in the fold, -1 if its strip is, and 0 for neither or both.
@@ -56,16 +66,17 @@ fn cover_on(pinch: Size, touching: [Contact]) -> F64 {
   })
 }
 
-pub fn Hand.advance(edit self, touching: [Contact], motion: Motion) {
+pub fn Hand.advance(edit self, touching: [Contact], motion: Motion, is_covered: Bool) {
   @velocity = ((@target - @place) * eagerness).limited_to(top_speed)
   @place += @velocity
   @load += (load_on(@joint, touching) - @load) * feel
   @cover += (cover_on(@joint, touching) - @cover) * feel
 
-  // Cloth that slaps against itself in the air isn't buried.
+  // Cloth that slaps against itself in the air isn't weighed down.
   is_still = motion.velocities[@joint].length() < 0.02
-  if @cover > burying_weight and is_still { @is_buried = true }
-  if @cover < burying_weight / 4.0 { @is_buried = false }
+  if @cover > burying_weight and is_still { @is_weighed_down = true }
+  if @cover < burying_weight / 4.0 { @is_weighed_down = false }
+  @is_buried = is_covered or @is_weighed_down
 }
 
 fn Hand.pull(self, pinched: Vector) -> Vector {

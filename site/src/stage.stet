@@ -23,6 +23,7 @@ pub const cloth_thickness = 5.0
 pub const grams_per_strip = 4.0
 
 const points_per_pixel = 256.0
+pub const points_per_inch = 2560
 
 pub fn place_of(point: Point) -> Vector { Vector(F64(point.x), F64(point.y)) / points_per_pixel }
 

@@ -4,6 +4,7 @@ import ./bolt { Bolt, Pose }
 import ./cloth { Cloth }
 import ./contacts { Contact }
 import ./core { Core }
+import ./cover
 import ./friction { Finish, Tug }
 import ./hand { Hand }
 import ./motion { Motion, Root }
@@ -35,6 +36,9 @@ pub type Stall {
   pub feed: F64? = none,
   velocities: List<Vector> = [],
   tensions: List<F64> = [],
+
+  // Whether any joint had to wait in the last step.
+  has_jammed: Bool = false,
 }
   claim @cloth.stock.open is none or @cloth.stock.open == @chosen
   // The core that the cloth keeps out of is the chosen bolt's, once that has left the stack.
@@ -65,12 +69,19 @@ pub fn Stall.has_pile(self) -> Bool { @touching.count(contact => contact.strip i
 // The buried joint that has the most pressing on it, of those that a hand can easily shift.
 pub fn Stall.deep_fold(self) -> Size? {
   joints = List.filled_by(@cloth.points.size / 4, at => Size(at * 4))
-  tugs =
-    joints.filter_map(joint => Hand(joint, @place(joint), @touching).tug(@place(joint), @finish))
+  tugs = joints.filter_map(joint => @hand_on(joint).tug(@place(joint), @finish))
   tugs.filter(tug => tug.friction() < hand.hardest_pull_grams / 2).max_by(tug => tug.load)?.joint
 }
 
-pub fn Stall.pinch(edit self, joint: Size) { @hand = Hand(joint, @place(joint), @touching) }
+pub fn Stall.is_covered(self, joint: Size) -> Bool {
+  cover.has_layer_over(@cloth.stock.joints, @cloth.points, joint)
+}
+
+fn Stall.hand_on(self, joint: Size) -> Hand {
+  Hand(joint, @place(joint), @touching, @is_covered(joint))
+}
+
+pub fn Stall.pinch(edit self, joint: Size) { @hand = @hand_on(joint) }
 
 pub fn Stall.move_hand(edit self, target: Vector) {
   if edit @hand is some(holding) { holding.target = stage.within_reach(target) }
@@ -131,10 +142,11 @@ fn Stall.clear_counter(self, edit moving: Motion) -> Bool {
 pub fn Stall.has_bolt(self) -> Bool { @arrival.is_over() }
 
 pub fn Stall.step(edit self) {
+  is_covered = @hand is some(holding) and @is_covered(holding.joint)
   @pass_strips()
   @drive_bolt()
   var moving = @begin_motion()
-  @pull_by_hand(edit moving)
+  @pull_by_hand(edit moving, is_covered)
   is_way_clear = @clear_counter(edit moving)
   weave.fall_through_air(edit moving)
   weave.resist_bending(edit moving, @finish)
@@ -210,8 +222,8 @@ fn Stall.root(self) -> Root? {
 }
 
 // Until the pull on a buried fold beats its friction, that friction takes all of it.
-fn Stall.pull_by_hand(edit self, edit moving: Motion) {
-  if edit @hand is some(holding) { holding.advance(@touching, moving) }
+fn Stall.pull_by_hand(edit self, edit moving: Motion, is_covered: Bool) {
+  if edit @hand is some(holding) { holding.advance(@touching, moving, is_covered) }
   if @tug() is some(tug) and not tug.beats_friction() {
     moving.stuck = tug.joint
   } else if @hand is some(holding) {
@@ -224,7 +236,9 @@ fn Stall.balance(edit self, edit moving: Motion) {
   threads = Threads(moving)
   threads.pull(edit moving, @tensions)
   earlier = replace(edit @touching, contacts.find(moving, @pose()))
-  pressing.carry_over(edit @touching, earlier, edit moving)
+
+  // The forces on a joint that has to wait would grow without end, and tear the cloth.
+  if not @has_jammed { pressing.carry_over(edit @touching, earlier, edit moving) }
   for _ in 0..solver_rounds {
     threads.tighten(edit moving, edit @tensions)
     pressing.press(edit @touching, edit moving, @finish)
@@ -254,11 +268,5 @@ fn Stall.carry_out(edit self, moving: Motion, way: Arrival) {
     if @cloth.points[at] != target { @velocities[at] = Vector {} }
   }
 
-  if @cloth.points != targets { @forget_contacts() }
-}
-
-// Each contact starts from its forces of a step ago. Those on a joint that has had to wait would
-// grow without end, and tear the cloth.
-fn Stall.forget_contacts(edit self) {
-  for edit contact in @touching { (contact.push, contact.rub) = (0.0, 0.0) }
+  @has_jammed = @cloth.points != targets
 }

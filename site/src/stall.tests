@@ -72,6 +72,78 @@ test "a buried fold holds against a light pull, and a hard one drags the layers 
   expect dragged.count(was => was) > 40
 }
 
+// How far it is up to the nearest layer over a joint, of those that are five strips or more from
+// it.
+fn gap_over(stall: Stall, joint: Size) -> F64 {
+  var least = F64.infinity()
+  place = stall.place(joint)
+  for at in 1..=216 {
+    (start, end) = (stall.place(at - 1), stall.place(at))
+    if joint - 5 < at <= joint + 5 or (start.x < place.x) == (end.x < place.x) { continue }
+    gap = place.y - start.toward(end, (place.x - start.x) / (end.x - start.x)).y
+    if gap > 0.0 { least = min(least, gap) }
+  }
+
+  least
+}
+
+test "every fold with a layer over it is buried, and holds until the pull beats its friction" {
+  set_time_limit(240s)
+  var pile = paid_out(each(Finish.stiff, Finish.washed))
+  run(edit pile, 4.0)
+  covered = List.filled_by(217, at => Size(at)).filter(joint => gap_over(pile, joint) <= 40.0)
+  expect covered.size > 150 and covered.has(145) and covered.has(175)
+  for joint in covered {
+    var stall = copy pile
+    stall.pinch(joint)
+    friction = stall.tug()?.friction() else panic("joint {joint} isn't buried")
+    expect friction > 10
+
+    // The hand pulls with 20 grams for each pixel, so this is half of what it would take.
+    stall.move_hand(pile.place(joint) + Vector(F64(friction) / 40.0, 0.0))
+    run(edit stall, 0.1)
+    expect stall.tug() is not none and stall.place(joint) == pile.place(joint)
+  }
+}
+
+// Three lengths of 60 strips, lying flat on top of each other.
+fn stacked(finish: Finish) -> Stall {
+  var stall = Stall { finish }
+  for layer in 0..3 {
+    y = stage.ground - 2.5 - 5.0 * F64(layer)
+    expect stall.cloth.begin(layer + 1, point_at(Vector(400.0, y)))
+    stall.fit_joints()
+    for strip in 1..=60 {
+      expect stall.cloth.unwind(
+        point_at(Vector(400.0 + 10.0 * F64(strip), y)),
+        core: copy stall.cloth.core,
+      )
+      stall.fit_joints()
+    }
+  }
+
+  stall.cloth.cut()
+  run(edit stall, 1.0)
+  stall
+}
+
+test "a fold's friction is its cotton's grip times the weight on both its faces" {
+  set_time_limit(120s)
+  (finish, grip) = each((Finish.stiff, 0.45), (Finish.washed, 0.16))
+  var stall = stacked(finish)
+
+  // A fold is 29 strips of 4 grams. The bottom one has two layers on it, and three on the mat.
+  for (joint, layers) in [(30, 2.0 + 3.0), (61 + 30, 1.0 + 2.0)] {
+    stall.pinch(joint)
+    run(edit stall, 0.2)
+    expect (F64(stall.tug()?.friction() else 0) / (grip * layers * 116.0)).is_near(1.0, 0.03)
+  }
+
+  stall.pinch(2 * 61 + 30)
+  run(edit stall, 0.2)
+  expect stall.tug() is none
+}
+
 test "a pull on the free end turns the bolt, and the end's own weight doesn't" {
   var stall = Stall { feed: 0.6 }
   run(edit stall, 0.9)

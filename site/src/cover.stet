@@ -1,0 +1,60 @@
+// Tells whether another layer lies over a joint, which makes it a buried fold.
+import ./clearance { Point, Segment, Share, is_share, mix, whole }
+import ./stage
+import ./stock { Joint }
+
+// A layer that's further up than four inches is hanging over the pile, and not lying in it.
+const widest_gap = 4 * stage.points_per_inch
+
+// Cloth that hangs straight down is over itself. It takes a fold to bring anything further along
+// than this within the gap.
+const own_strips = 5
+
+// The point that's this share of the way along a strip is straight over the joint, within the gap.
+spec fn is_over(strip: Segment, along: Share, joint: Point) -> Bool {
+  rise = joint.y * whole(along) - mix(strip.start.y, strip.end.y, along)
+  is_share(along)
+    and strip.start.x != strip.end.x
+    and mix(strip.start.x, strip.end.x, along) == joint.x * whole(along)
+    and 0 < rise <= widest_gap * whole(along)
+}
+
+fn passes_over(strip: Segment, joint: Point) -> Bool {
+  claim result == any along: Share { is_over(strip, along, joint) }
+
+  (left, right) = if strip.start.x < strip.end.x {
+    (strip.start, strip.end)
+  } else {
+    (strip.end, strip.start)
+  }
+
+  if left.x == right.x or not (left.x <= joint.x <= right.x) { return false }
+  (done, to_go) = (Int(joint.x) - left.x, Int(right.x) - joint.x)
+  rise = (Int(joint.y) - left.y) * to_go + (Int(joint.y) - right.y) * done
+  0 < rise <= widest_gap * (done + to_go)
+}
+
+// Whether a strip is part of the cloth on either side of a joint.
+fn is_beside(joints: [Joint], strip: Size, joint: Size) -> Bool {
+  require strip < joints.size and joint < joints.size
+
+  joint - own_strips < strip <= joint + own_strips
+    and not joints[min(strip, joint) + 1..=max(strip, joint)].has(:hem)
+}
+
+pub fn has_layer_over(joints: [Joint], points: [Point], joint: Size) -> Bool {
+  require joint < joints.size and points.size == joints.size
+  claim result == any strip in 1..joints.size {
+    joints[strip] != :hem and not is_beside(joints, strip, joint) and any along: Share {
+      is_over(Segment { start: points[strip - 1], end: points[strip] }, along, points[joint])
+    }
+  }
+
+  for strip in 1..joints.size {
+    if joints[strip] is :hem { continue }
+    layer = Segment { start: points[strip - 1], end: points[strip] }
+    if passes_over(layer, points[joint]) and not is_beside(joints, strip, joint) { return true }
+  }
+
+  false
+}
