@@ -31,7 +31,35 @@ fn passes_over(strip: Segment, joint: Point) -> Bool {
   if left.x == right.x or not (left.x <= joint.x <= right.x) { return false }
   (done, to_go) = (Int(joint.x) - left.x, Int(right.x) - joint.x)
   rise = (Int(joint.y) - left.y) * to_go + (Int(joint.y) - right.y) * done
+  spec level = if strip.start.x < strip.end.x {
+    Share { done, left: to_go }
+  } else {
+    Share { done: to_go, left: done }
+  }
+
+  prove is_over(strip, level, joint) == (0 < rise <= widest_gap * (done + to_go))
+  prove every along: Share {
+    if is_over(strip, along, joint) { is_over(strip, level, joint) }
+  } by {
+    one_point_is_over(strip, along, level, joint)
+  }
+
   0 < rise <= widest_gap * (done + to_go)
+}
+
+// Two shares that are both straight over a joint are the same fraction, so they're equally high.
+proof fn one_point_is_over(strip: Segment, a: Share, b: Share, joint: Point) {
+  require is_share(b) and mix(strip.start.x, strip.end.x, b) == joint.x * whole(b)
+  claim if is_over(strip, a, joint) { is_over(strip, b, joint) }
+
+  if is_over(strip, a, joint) {
+    prove (strip.end.x - strip.start.x) * (a.done * b.left - b.done * a.left) == 0
+    prove a.done * b.left == b.done * a.left
+    rise_a = joint.y * whole(a) - mix(strip.start.y, strip.end.y, a)
+    rise_b = joint.y * whole(b) - mix(strip.start.y, strip.end.y, b)
+    prove rise_a * whole(b) == rise_b * whole(a)
+    prove 0 < rise_b * whole(a) <= widest_gap * whole(b) * whole(a)
+  }
 }
 
 // Whether a strip is part of the cloth on either side of a joint.

@@ -87,10 +87,13 @@ fn grams(force: F64) -> Grams {
   u32((force / gravity * stage.grams_per_strip).round().to_int_clamped(0, u32.max_value()))
 }
 
+pub fn Hand.pull_grams(self, pinched: Vector) -> Grams { grams(@pull(pinched).length()) }
+pub fn Hand.load_grams(self) -> Grams { grams(@load) }
+
 // This is none unless the hand has hold of a buried fold.
 pub fn Hand.tug(self, pinched: Vector, finish: Finish) -> Tug? {
   if not @is_buried { return none }
-  Tug { joint: @joint, pull: grams(@pull(pinched).length()), load: grams(@load), finish }
+  Tug { joint: @joint, pull: @pull_grams(pinched), load: @load_grams(), finish }
 }
 
 pub fn Hand.act_on(self, edit motion: Motion) {

@@ -56,7 +56,8 @@ pub fn Seller.take_bolt(edit self, bolt: BoltId) {
 }
 
 pub fn Seller.set_finish(edit self, finish: Finish) {
-  (@stall.finish, @is_at_rest) = (finish, false)
+  @stall.set_finish(finish)
+  @is_at_rest = false
   @last_seen.clear()
 }
 

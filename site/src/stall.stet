@@ -30,7 +30,7 @@ pub type Stall {
   pub readonly arrival: Arrival = Arrival {},
   pub readonly touching: List<Contact> = [],
   pub readonly hand: Hand? = none,
-  pub finish: Finish = :stiff,
+  pub readonly finish: Finish = :stiff,
 
   // How fast the seller is paying cloth out, or winding it back, if she has a hand on the bolt.
   pub feed: F64? = none,
@@ -47,6 +47,29 @@ pub type Stall {
   } else {
     @arrival.progress == 0.0
   }
+  // Whatever is done, a buried fold slides only when the hand's pull beats the friction on it.
+  claim every pub method {
+    if old @hand is some(held) and has_slid(old @cloth, @cloth, held.joint) {
+      @hand is some(holding)
+        and holding.joint == held.joint
+        and is_free(holding, old @cloth, @finish)
+    }
+  }
+
+spec fn is_free(holding: Hand, cloth: Cloth, finish: Finish) -> Bool {
+  require holding.joint < cloth.points.size
+
+  pull = holding.pull_grams(place_of(cloth.points[holding.joint]))
+  is_buried =
+    holding.is_buried or cover.has_layer_over(cloth.stock.joints, cloth.points, holding.joint)
+  not is_buried or pull * 100 > holding.load_grams() * finish.grip_percent
+}
+
+spec fn has_slid(before: Cloth, after: Cloth, joint: Size) -> Bool {
+  joint < before.points.size
+    and joint < after.points.size
+    and after.points[joint] != before.points[joint]
+}
 
 fn core_of(roll: Bolt, wound: StripCount, way: Arrival) -> Core {
   roll.pose(wound).shifted(way.shift()).core()
@@ -59,7 +82,20 @@ pub fn Stall.is_attached(self) -> Bool { @cloth.stock.open is not none }
 pub fn Stall.pose(self) -> Pose { @bolt.pose(@wound()).shifted(@arrival.shift()) }
 pub fn Stall.place(self, joint: Size) -> Vector { place_of(@cloth.points[joint]) }
 
+// What the gauge shows.
 pub fn Stall.tug(self) -> Tug? {
+  claim result
+    == if @hand is some(held) and held.is_buried {
+      some(Tug {
+        joint: held.joint,
+        pull: held.pull_grams(@place(held.joint)),
+        load: held.load_grams(),
+        finish: @finish,
+      })
+    } else {
+      none
+    }
+
   holding = try @hand
   holding.tug(@place(holding.joint), @finish)
 }
@@ -74,6 +110,8 @@ pub fn Stall.deep_fold(self) -> Size? {
 }
 
 pub fn Stall.is_covered(self, joint: Size) -> Bool {
+  require joint < @cloth.points.size
+
   cover.has_layer_over(@cloth.stock.joints, @cloth.points, joint)
 }
 
@@ -81,13 +119,19 @@ fn Stall.hand_on(self, joint: Size) -> Hand {
   Hand(joint, @place(joint), @touching, @is_covered(joint))
 }
 
-pub fn Stall.pinch(edit self, joint: Size) { @hand = @hand_on(joint) }
+pub fn Stall.pinch(edit self, joint: Size) {
+  require joint < @cloth.points.size
+  claim @hand is some(held) and held.joint == joint and (held.is_buried or not @is_covered(joint))
+
+  @hand = @hand_on(joint)
+}
 
 pub fn Stall.move_hand(edit self, target: Vector) {
   if edit @hand is some(holding) { holding.target = stage.within_reach(target) }
 }
 
 pub fn Stall.let_go(edit self) { @hand = none }
+pub fn Stall.set_finish(edit self, finish: Finish) { @finish = finish }
 
 // Where the latest length of cloth begins.
 pub fn Stall.free_end(self) -> Size? { @cloth.stock.joints.find_last_where(joint => joint is :hem) }
@@ -142,6 +186,14 @@ fn Stall.clear_counter(self, edit moving: Motion) -> Bool {
 pub fn Stall.has_bolt(self) -> Bool { @arrival.is_over() }
 
 pub fn Stall.step(edit self) {
+  // The gauge stays up for as long as a layer is over the pinch.
+  claim if (old self).hand is some(held)
+      and held.joint < old @cloth.points.size
+      and (old self).is_covered(held.joint)
+      and held.joint < @cloth.points.size {
+    @hand is some(holding) and holding.is_buried
+  }
+
   is_covered = @hand is some(holding) and @is_covered(holding.joint)
   @pass_strips()
   @drive_bolt()
@@ -156,6 +208,11 @@ pub fn Stall.step(edit self) {
 
 // Moves a strip between the bolt and the loose cloth, if the bolt has turned far enough.
 fn Stall.pass_strips(edit self) {
+  claim every at in 0..@cloth.points.size { not has_slid(old @cloth, @cloth, at) }
+  claim if old @hand is some(held) and held.joint < @cloth.points.size {
+    identical(@hand, old @hand)
+  }
+
   wound = @wound()
   if not @is_attached() {
     if wound > 0 and @has_bolt() { _ = @cloth.begin(@chosen, point_at(@bolt.root(wound))) }
@@ -223,6 +280,11 @@ fn Stall.root(self) -> Root? {
 
 // Until the pull on a buried fold beats its friction, that friction takes all of it.
 fn Stall.pull_by_hand(edit self, edit moving: Motion, is_covered: Bool) {
+  claim identical(self, Stall { ..old self, hand: @hand })
+  claim if old @hand is some(held) {
+    @hand is some(holding) and holding.joint == held.joint and (holding.is_buried or not is_covered)
+  }
+
   if edit @hand is some(holding) { holding.advance(@touching, moving, is_covered) }
   if @tug() is some(tug) and not tug.beats_friction() {
     moving.stuck = tug.joint
@@ -233,6 +295,8 @@ fn Stall.pull_by_hand(edit self, edit moving: Motion, is_covered: Bool) {
 
 // Threads and contacts take turns, since each upsets the other a little.
 fn Stall.balance(edit self, edit moving: Motion) {
+  claim identical(self, Stall { ..old self, touching: @touching, tensions: @tensions })
+
   threads = Threads(moving)
   threads.pull(edit moving, @tensions)
   earlier = replace(edit @touching, contacts.find(moving, @pose()))
@@ -250,6 +314,13 @@ fn Stall.balance(edit self, edit moving: Motion) {
 }
 
 fn Stall.carry_out(edit self, moving: Motion, way: Arrival) {
+  claim identical(@hand, old @hand)
+    and @finish == old @finish
+    and @cloth.points.size == old @cloth.points.size
+  claim if (old self).tug() is some(tug) and has_slid(old @cloth, @cloth, tug.joint) {
+    tug.beats_friction()
+  }
+
   @velocities = moving.velocities.map(velocity => velocity.limited_to(stage.strip_length))
   var turned = Bolt { ..@bolt, spin: moving.spin }
   turned.turn()
