@@ -1,3 +1,5 @@
+import widgets/toasts
+
 import ./controls { Bolts, Moves, Settings }
 import ./scene { Scene }
 
@@ -11,5 +13,6 @@ view Page() {
     <Moves/>
     <Bolts/>
     <Settings/>
+    <toasts.ToastList/>
   </main>
 }

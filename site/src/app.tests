@@ -1,5 +1,7 @@
 import test_tabs { BrowserTab, css, open_tab, wait }
 
+import ./helpers { Twins }
+
 with test_tabs
 
 fn opened() -> BrowserTab {
@@ -7,6 +9,18 @@ fn opened() -> BrowserTab {
   tab.set_frame_rate(30)
   wait(3s)
   tab
+}
+
+// The grams of pull and of friction that the gauge shows.
+fn gauge(tab: BrowserTab) -> (Int, Int) {
+  [pull, friction] = tab.texts(css(".force")) else panic("the gauge isn't up")
+  (grams(pull, "Pull"), grams(friction, "Friction"))
+}
+
+fn grams(text: Str, label: Str) -> Int {
+  [first, number, "g"] = text.words().list() else panic("not a force")
+  expect first == label
+  number.replace(",", "").to_int() else panic("not a number")
 }
 
 // A bolt's wound and unwound strips, as its button gives them. They have to add up to six yards.
@@ -84,6 +98,21 @@ test "a number brings back its prints" {
   }
 }
 
+test "a number that has no prints is refused, with the range that there is" {
+  set_time_limit(120s)
+  tab = open_tab("/")
+  for typed in ["1", "9999"] {
+    tab.type("Prints no.", typed)
+    tab.press("enter")
+    expect tab.value("Prints no.") == typed
+      and not tab.is_visible("Choose a number from 1 to 9999.")
+  }
+
+  tab.type("Prints no.", each("0", "10000", "wax", ""))
+  tab.press("enter")
+  expect tab.is_visible("Choose a number from 1 to 9999.") and tab.value("Prints no.") == "9999"
+}
+
 test "the page fits a phone" {
   set_time_limit(120s)
   tab = open_tab("/")
@@ -156,6 +185,54 @@ test "the gauge shows a buried fold holding, and then giving to a harder pull" {
   wait(2s)
   tab.pointer_up()
   expect is_covered(tab, 900.0, 600.0) and tab.count(css(".force")) == 0
+}
+
+test "the gauge's friction is the pull that it takes, and is less once the cotton is washed" {
+  set_time_limit(240s)
+  tab = opened()
+  tab.click("Lower")
+  wait(9s)
+  point(tab, 410.0, 630.0)
+  tab.pointer_down()
+  wait(500ms)
+  friction = gauge(tab).1
+
+  // The hand gets there over several frames, so the pull rises past the friction.
+  var has_given = false
+  for tenths in 8..=14 {
+    point(tab, 410.0 + F64(friction * tenths) / 200.0, 630.0)
+    for _ in 0..3 {
+      wait(34ms)
+      (pull, limit) = gauge(tab)
+      expect tab.is_visible("The pull wins, and the fold gives.") == (pull > limit)
+      expect tab.is_visible("Friction is holding this fold.") == (pull <= limit)
+      has_given = has_given or pull > limit
+    }
+  }
+
+  expect has_given
+
+  // No time passes here, so the load is the same. The two grips are 45 and 16 per cent.
+  stiff = gauge(tab).1
+  tab.press_in("Washed soft", "enter")
+  expect stiff > 100 and (gauge(tab).1 - stiff * 16 / 45).abs() <= 1
+}
+
+test "a fold that's under light layers of washed cotton brings up the gauge" {
+  set_time_limit(240s)
+  var twins = Twins()
+  twins.wash()
+  twins.lower()
+  (tab, joint) = (twins.tab, each(145, 175))
+  var pile = copy twins.seller.stall
+  pile.pinch(joint)
+  tug = pile.tug() else panic("the fold isn't buried")
+  point(tab, pile.place(joint).x, pile.place(joint).y)
+  tab.pointer_down()
+  expect gauge(tab) == (0, tug.load * 16 / 100)
+  point(tab, pile.place(joint).x + 1.0, pile.place(joint).y)
+  wait(500ms)
+  expect gauge(tab).0 == 20 and tab.is_visible("Friction is holding this fold.")
 }
 
 // How much redder than green the hanging cloth is, on the whole.

@@ -1,9 +1,10 @@
 // The buttons and figures under the picture.
 import browser
 import icons { Icon }
+import widgets/toasts
 
 import ./friction { Finish }
-import ./market
+import ./market { Seed, last_seed }
 import ./motifs
 import ./prints { Print }
 import ./seller { Move }
@@ -94,11 +95,20 @@ view Swatch(print: Print) {
   ></canvas>
 }
 
+// A field that's tied to a Seed would only say that the entry isn't valid.
+fn enter_seed(typed: Str) {
+  if typed.trim().to_int() is some(number) and Seed.of(number) is some(seed) {
+    market.set_seed(seed)
+  } else {
+    toasts.show("Choose a number from 1 to {last_seed}.", kind: :error)
+  }
+}
+
 pub view Settings() {
   <div class="row settings">
     <label>
       "Prints no."
-      <input inputmode="numeric" value={market.seed} on.change={market.set_seed(value)}/>
+      <input inputmode="numeric" value="{market.seed}" on.change={enter_seed(value)}/>
     </label>
     <button class="ghost" on.click={market.shuffle_prints()}>
       <Icon name={icons.shuffle}/>"New prints"

@@ -7,8 +7,8 @@ import ./stage
 import ./stock { BoltId }
 import ./vector { Vector }
 
-pub type Seed = Int where 1 <= it <= last_seed, "Choose a number from 1 to 9999."
-const last_seed = 9999
+pub type Seed = Int where 1 <= it <= last_seed
+pub const last_seed = 9999
 
 // A slow device shows slow motion, which is better than falling further and further behind.
 const longest_frame_ms = 34.0

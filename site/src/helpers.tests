@@ -1,0 +1,50 @@
+import test_tabs { BrowserTab, css, open_tab, wait }
+
+import ./seller { Seller }
+import ./stage
+import ./stock { BoltId }
+
+// The page, and a seller of the test's own who is told to do the same. The physics is exact, so as
+// long as each move starts from rest, she knows where all the page's cloth lies.
+pub data Twins { tab: BrowserTab, seller: Seller }
+
+pub fn Twins.new() -> Twins {
+  var twins = Twins { tab: open_tab("/"), seller: Seller() }
+  twins.tab.set_frame_rate(30)
+  twins.settle()
+  twins
+}
+
+fn Twins.settle(edit self) {
+  var steps = 0
+  while not @seller.is_at_rest {
+    @seller.step()
+    steps += 1
+  }
+
+  wait(1s * steps / stage.steps_per_second + 200ms)
+}
+
+pub fn Twins.wash(edit self) {
+  @tab.click("Washed soft")
+  @seller.set_finish(:washed)
+  @settle()
+}
+
+pub fn Twins.lower(edit self) {
+  @tab.click("Lower")
+  @seller.start(:lower)
+  @settle()
+}
+
+pub fn Twins.fling(edit self) {
+  @tab.click("Fling")
+  @seller.start(:fling)
+  @settle()
+}
+
+pub fn Twins.take_bolt(edit self, bolt: BoltId) {
+  @tab.click(css(".bolt:nth-child({bolt + 1})"))
+  @seller.take_bolt(bolt)
+  @settle()
+}
