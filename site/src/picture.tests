@@ -1,0 +1,134 @@
+import test_tabs { BrowserTab, TestColor, css }
+
+import ./helpers { Twins }
+import ./stock { Strip }
+
+with test_tabs
+
+// A spot on the cloth: its strip, and how far it is along the strip and across it, from 0 to 1.
+data Spot { strip: Strip, along: F64, across: F64 }
+
+// A strip's near selvedge.
+data Edge { strip: Strip, start: Vector, end: Vector }
+
+// Every strip in the stall, whether it's loose or wound.
+fn edges_of(shown: Stall) -> List<Edge> {
+  var edges = List<Edge>()
+  for at, joint in shown.cloth.stock.joints {
+    :after(strip) = joint else continue
+    edges.push(Edge { strip, start: shown.place(at - 1), end: shown.place(at) })
+  }
+
+  for bolt in counter.shown_bolts(shown) {
+    for inside in 0..bolt.spiral.size - 1 {
+      strip = Strip { bolt: bolt.id, number: 215 - inside }
+      edges.push(Edge { strip, start: bolt.spiral[inside + 1], end: bolt.spiral[inside] })
+    }
+  }
+
+  edges
+}
+
+// The cloth that's behind a pixel, nearest first. Each strip runs back from its selvedge by 212
+// pixels to the right and 104 up, so the nearest is the least far across.
+fn spots_behind(edges: [Edge], pixel: Vector) -> List<Spot> {
+  slant = Vector(212.0, -104.0)
+  var spots = List<Spot>()
+  for edge in edges {
+    if not (-222.0 < edge.start.x - pixel.x < 11.0 and -11.0 < edge.start.y - pixel.y < 115.0) {
+      continue
+    }
+
+    (offset, line) = (pixel - edge.start, edge.end - edge.start)
+    (along, across) =
+      (offset.cross(slant) / line.cross(slant), line.cross(offset) / line.cross(slant))
+    if 0.0 <= along <= 1.0 and 0.0 <= across <= 1.0 {
+      spots.push(Spot { strip: edge.strip, along, across })
+    }
+  }
+
+  spots.sorted_by(spot => (spot.across * 1000.0).to_int_clamped())
+}
+
+// A bolt's swatch is one repeat of its print: 18 strips, and the nearer 180 of its 240 pixels. This
+// leaves out the rest, and the selvedge.
+fn swatch_color(tab: BrowserTab, edges: [Edge], pixel: Vector) -> TestColor? {
+  spot = try spots_behind(edges, pixel).first()
+  if not (0.05 < spot.across < 0.74) { return none }
+  inches = F64(spot.strip.number % 18) + spot.along
+  swatch = css(".bolt:nth-child({spot.strip.bolt + 1}) .swatch")
+  tab.color_at(swatch, spot.across * 240.0 * 62.0 / 180.0, inches * 62.0 / 18.0)
+}
+
+// Shade takes each dye toward the same near-black, so the way from there tells the dye.
+fn from_shade(color: TestColor) -> [F64; 3] {
+  [F64(color.r - 42), F64(color.g - 12), F64(color.b - 28)]
+}
+
+fn is_same_dye(a: TestColor, b: TestColor) -> Bool {
+  (p, q) = (from_shade(a), from_shade(b))
+  product(p, q) > 0.97 * (product(p, p) * product(q, q)).sqrt()
+}
+
+fn sunlit(dye: TestColor) -> TestColor {
+  TestColor {
+    r: dye.r + (255 - dye.r) / 7,
+    g: dye.g + (255 - dye.g) / 7,
+    b: dye.b + (255 - dye.b) / 7,
+  }
+}
+
+fn product(p: [F64; 3], q: [F64; 3]) -> F64 { p[0] * q[0] + p[1] * q[1] + p[2] * q[2] }
+
+// The dye that a pixel should have, unless it's too dark, or too near an edge, to be told for sure.
+fn plain_dye(tab: BrowserTab, edges: [Edge], pixel: Vector) -> TestColor? {
+  dye = try swatch_color(tab, edges, pixel)
+  if dye.r + dye.g + dye.b < 200 { return none }
+  for nudge in [Vector(1.0, 0.0), Vector(0.7, 0.7), Vector(0.0, 1.0), Vector(-0.7, 0.7)] {
+    for distance in [-2.5, 2.5, -1.0, 1.0] {
+      if not is_same_dye(try swatch_color(tab, edges, pixel + nudge * distance), dye) {
+        return none
+      }
+    }
+  }
+
+  dye
+}
+
+// The end of a bolt shows its board and its selvedges, and none of its print.
+fn is_on_end(bolt: ShownBolt, pixel: Vector) -> Bool {
+  nearest = bolt.back.toward(bolt.front, pixel.share_along(bolt.back, bolt.front).clamp(0.0, 1.0))
+  (pixel - nearest).length() < 30.0
+}
+
+test "each pixel of cloth shows the nearest layer, in that strip's own slice of its own print" {
+  set_time_limit(300s)
+  var twins = Twins()
+  twins.fling()
+  twins.take_bolt(1)
+  twins.fling()
+  twins.take_bolt(2)
+  (tab, shown) = (twins.tab, twins.seller.stall)
+  (edges, bolts) = (edges_of(shown), counter.shown_bolts(shown))
+  zoom = tab.bounding_box(css(".cloth")).width / 1280.0
+  var on_counter = [0; 4], below = [0; 4], overlaps = 0
+  for x in 0..1280 by 9 {
+    for y in 0..680 by 7 {
+      pixel = Vector(F64(x), F64(y))
+      if bolts.any(bolt => is_on_end(bolt, pixel)) { continue }
+      dye = plain_dye(tab, edges, pixel) else continue
+      painted = tab.color_at(css(".cloth"), pixel.x * zoom, pixel.y * zoom)
+      expect is_same_dye(painted, dye) or is_same_dye(painted, sunlit(dye))
+
+      spots = spots_behind(edges, pixel)
+      bolt = spots[0].strip.bolt
+      if y < 330 { on_counter[bolt] += 1 } else { below[bolt] += 1 }
+      if y >= 330 and spots.any(spot => spot.strip.bolt != bolt) { overlaps += 1 }
+    }
+  }
+
+  // That has looked at all four bolts, three loose lengths, and one print lying over another.
+  expect on_counter.all(count => count >= 5)
+    and below[..3].all(count => count >= 20)
+    and overlaps >= 50
+}
