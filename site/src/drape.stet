@@ -2,7 +2,7 @@
 // which is what lets the print be seen.
 import ./stage
 import ./stall { Stall }
-import ./stock { BoltId, Strip, strips_per_bolt }
+import ./stock { BoltId, Joint, Strip, strips_per_bolt }
 import ./vector { Vector }
 
 // From the near selvedge to the far one.
@@ -17,6 +17,9 @@ pub fn Panel.nearness(self) -> F64 { (@start + @end).dot(depth) }
 
 // The unwound strips, in the order of the cloth.
 pub fn loose_panels(stall: Stall) -> List<Panel> {
+  claim result.map(panel => Joint.after(panel.strip))
+    == stall.cloth.stock.joints.filter(joint => joint != :hem)
+
   (joints, places) = (stall.cloth.stock.joints, eased_places(stall))
   crowd = Crowd(places)
   var panels = List<Panel>()

@@ -18,10 +18,22 @@ fn lane_of(place: Vector) -> Int {
 // How far along the slant a place is, in widths of cloth.
 fn reach_of(place: Vector) -> F64 { place.dot(depth) / depth.dot(depth) }
 
+// A panel's nearness, as a whole number to sort by.
+fn rank(panel: Panel) -> Int { (panel.nearness() * 16.0).to_int_clamped() }
+
 pub fn far_to_near(panels: [Panel]) -> List<Showing> {
-  ordered = panels.sorted_by(panel => (panel.nearness() * 16.0).to_int_clamped())
+  // Every strip is painted once, and never over one that's nearer.
+  claim is_permutation(result.map(showing => showing.panel), panels)
+  claim every at in 1..result.size { rank(result[at - 1].panel) <= rank(result[at].panel) }
+
+  ordered = panels.sorted_by(rank)
   var hidden_from = List.filled(lane_count, F64.infinity()), found = List<Showing>()
-  for panel in reverse ordered {
+  for at, panel in reverse ordered {
+    invariant found.size == ordered.size - at
+    invariant every done in 0..found.size {
+      identical(found[done].panel, ordered[ordered.size - 1 - done])
+    }
+
     (start, end) = (lane_of(panel.start), lane_of(panel.end))
     (first, last) = (min(start, end), max(start, end))
     nearest = min(reach_of(panel.start), reach_of(panel.end))
@@ -32,5 +44,6 @@ pub fn far_to_near(panels: [Panel]) -> List<Showing> {
     found.push(Showing { panel, share: min(share, 1.0) })
   }
 
+  prove identical(found.reversed().map(showing => showing.panel), ordered)
   found.reversed()
 }
