@@ -1,7 +1,7 @@
 // The unwound cloth, and where it lies. The physics only proposes moves. This file decides them, so
 // no fling, however wild, can put one layer through another, or into the bolt.
-import ./clearance { Point, Segment, stay_clear }
-import ./core { Core, stays_out }
+import ./clearance { Point, Segment, Sweep, never_meet, stay_clear }
+import ./core { Core, never_enters, stays_out }
 import ./crossings {
   clashes, ends_clear, ends_outside, intruders, passes_clear, passes_outside, strip_sweep,
 }
@@ -186,3 +186,40 @@ pub fn Cloth.cut(edit self) {
 
 // A bolt that has gone back to the stack is out of the cloth's way.
 pub fn Cloth.put_bolt_away(edit self) { @core = none }
+
+// The claims above find each strip by the same functions as the checks do. This says what they come
+// to without those, so that a slip there can't hide.
+pub proof fn strips_keep_apart(joints: [Joint], from: [Point], to: [Point], a: Size, b: Size) {
+  require passes_clear(joints, from, to)
+  require 0 < a < b < joints.size and joints[a] != :hem and joints[b] != :hem
+  claim never_meet(
+    between(from, to, a - 1, a),
+    between(from, to, if b == a + 1 { b } else { b - 1 }, b),
+  )
+}
+
+pub proof fn strips_keep_out(
+  joints: [Joint],
+  from: [Point],
+  to: [Point],
+  at: Size,
+  was: Core,
+  now: Core,
+) {
+  require passes_outside(joints, from, to, was, now)
+  require 0 < at < joints.size and joints[at] != :hem
+  claim never_enters(
+    between(from, to, at - 1, at),
+    Sweep { before: was.board, after: now.board },
+    now.radius,
+  )
+}
+
+spec fn between(from: [Point], to: [Point], start: Size, end: Size) -> Sweep {
+  require start <= end < from.size and end < to.size
+
+  Sweep {
+    before: Segment { start: from[start], end: from[end] },
+    after: Segment { start: to[start], end: to[end] },
+  }
+}
