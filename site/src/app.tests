@@ -23,6 +23,11 @@ fn grams(text: Str, label: Str) -> Int {
   number.replace(",", "").to_int() else panic("not a number")
 }
 
+// How much of one of the page's bars is filled, from 0 to 1.
+fn filled(tab: BrowserTab, row: Str) -> F64 {
+  tab.bounding_box(css("{row} .bar span")).width / tab.bounding_box(css("{row} .bar")).width
+}
+
 // A bolt's wound and unwound strips, as its button gives them. They have to add up to six yards.
 fn counts(tab: BrowserTab, bolt: Int) -> (Int, Int) {
   text = tab.texts(css(".count"))[bolt]
@@ -56,6 +61,7 @@ test "the first bolt hangs over the counter, and Lower pays it out until it's pr
   wait(1s)
   expect counts(tab, 0) == stopped and 70 <= stopped.1 <= 115
   expect is_covered(tab, 500.0, 570.0)
+  expect filled(tab, ".bolt:nth-child(1)").is_near(F64(stopped.0) / 216.0, 0.011)
 
   tab.click("Wind back")
   wait(4s)
@@ -211,6 +217,10 @@ test "the gauge's friction is the pull that it takes, and is less once the cotto
   }
 
   expect has_given
+
+  // A full bar is 2,000 grams.
+  expect filled(tab, ".force:nth-child(1)").is_near(F64(gauge(tab).0) / 2000.0, 0.011)
+  expect filled(tab, ".force:nth-child(2)").is_near(F64(gauge(tab).1) / 2000.0, 0.011)
 
   // No time passes here, so the load is the same. The two grips are 45 and 16 per cent.
   stiff = gauge(tab).1

@@ -144,6 +144,23 @@ test "a fold's friction is its cotton's grip times the weight on both its faces"
   expect stall.tug() is none
 }
 
+test "a layer that isn't buried is held by its own cotton's grip too" {
+  set_time_limit(120s)
+  (finish, grip) = each((Finish.stiff, 0.45), (Finish.washed, 0.16))
+  var stall = stacked(finish)
+  (end, start) = (3 * 61 - 1, stall.place(3 * 61 - 1))
+  stall.pinch(end)
+
+  // The top layer weighs 244 grams, and the hand pulls with 20 for each pixel that it's ahead.
+  for tenths in 1..=200 {
+    stall.move_hand(start + Vector(F64(tenths) / 10.0, 0.0))
+    run(edit stall, 0.02)
+  }
+
+  pull = (start.x + 20.0 - stall.place(end).x) * 20.0
+  expect (pull / (grip * 244.0)).is_near(1.0, 0.15)
+}
+
 test "a pull on the free end turns the bolt, and the end's own weight doesn't" {
   var stall = Stall { feed: 0.6 }
   run(edit stall, 0.9)
