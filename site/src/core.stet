@@ -40,6 +40,8 @@ pub fn stays_out(strip: Sweep, board: Sweep, radius: u16) -> Bool {
     return true
   }
 
+  // At rest, the way from the board to the strip is along one of these. Those from later in the
+  // move let a bolt turn quickly with cloth lying on it.
   (a, b) = (strip.before, board.before)
   keeps_out(b.normal(), strip, board, radius)
     or keeps_out(board.after.normal(), strip, board, radius)
@@ -55,6 +57,8 @@ pub fn stays_out(strip: Sweep, board: Sweep, radius: u16) -> Bool {
 fn keeps_out(axis: Axis, strip: Sweep, board: Sweep, radius: u16) -> Bool {
   claim if result { never_enters(strip, board, radius) } by {
     led_never_enters(axis, strip, board, radius)
+
+    // The strip may be on either side of the board.
     led_never_enters(reversed(axis), strip, board, radius)
   }
 
@@ -97,9 +101,7 @@ proof fn distant_never_enters(strip: Sweep, board: Sweep, radius: u16) {
   }
 
   if not a.is_within(radius, b) {
-    prove least_lead(axis, strip, board) > radius
     squares_grow(radius + 1, least_lead(axis, strip, board))
-    prove leads_by(axis, strip, board, radius)
     led_never_enters(axis, strip, board, radius)
   }
 }

@@ -37,7 +37,6 @@ fn passes_over(strip: Segment, joint: Point) -> Bool {
     Share { done: to_go, left: done }
   }
 
-  prove is_over(strip, level, joint) == (0 < rise <= widest_gap * (done + to_go))
   prove every along: Share {
     if is_over(strip, along, joint) { is_over(strip, level, joint) }
   } by {
@@ -57,6 +56,8 @@ proof fn one_point_is_over(strip: Segment, a: Share, b: Share, joint: Point) {
     prove a.done * b.left == b.done * a.left
     rise_a = joint.y * whole(a) - mix(strip.start.y, strip.end.y, a)
     rise_b = joint.y * whole(b) - mix(strip.start.y, strip.end.y, b)
+
+    // These are the two heights, over a common denominator.
     prove rise_a * whole(b) == rise_b * whole(a)
     prove 0 < rise_b * whole(a) <= widest_gap * whole(b) * whole(a)
   }

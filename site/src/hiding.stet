@@ -30,6 +30,8 @@ pub fn far_to_near(panels: [Panel]) -> List<Showing> {
   var hidden_from = List.filled(lane_count, F64.infinity()), found = List<Showing>()
   for at, panel in reverse ordered {
     invariant found.size == ordered.size - at
+
+    // The panels are found nearest first, since a nearer one hides those behind it.
     invariant every done in 0..found.size {
       identical(found[done].panel, ordered[ordered.size - 1 - done])
     }
