@@ -207,6 +207,19 @@ test "winding back over another bolt's cloth takes no loose cloth into the turns
   }
 }
 
+test "a fling in the middle of winding back leaves a bolt that can still be lowered" {
+  set_time_limit(120s)
+  var seller = Seller()
+  seller.set_finish(:washed)
+  play(edit seller, 3.0)
+  for (move, seconds) in [(Move.lower, 4.0), (:wind_back, 1.0), (:fling, 2.0), (:lower, 5.0)] {
+    seller.start(move)
+    watch(edit seller, seconds)
+  }
+
+  expect seller.stall.wound() == 0
+}
+
 test "a bolt that's fetched while cloth is thrown across the counter still gets to the lip" {
   set_time_limit(120s)
   var seller = after_move(:lower, 3.0)
