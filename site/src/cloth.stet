@@ -3,7 +3,8 @@
 import ./clearance { Point, Segment, Sweep, never_meet, stay_clear }
 import ./core { Core, never_enters, stays_out }
 import ./crossings {
-  clashes, ends_clear, ends_outside, intruders, passes_clear, passes_outside, strip_sweep,
+  clashes, ends_clear, ends_outside, intruders, passes_clear, passes_outside, passes_round_root,
+  strip_sweep,
 }
 import ./friction { Tug }
 import ./stock { BoltId, Joint, Stock }
@@ -23,6 +24,8 @@ pub type Cloth {
   claim passes_clear(@stock.joints, @points, @points)
   // No loose cloth is inside the bolt.
   claim passes_outside(@stock.joints, @points, @points, @core, @core)
+  // No loose cloth lies between the bolt and the end that's coming off it.
+  claim passes_round_root(@stock, @points, @points, @core, @core)
 
 pub fn Cloth.new(core: Core? = none) -> Cloth { Cloth { core } }
 
@@ -41,6 +44,7 @@ pub fn Cloth.move_to(
   // Layers never pass through each other, nor into the bolt.
   claim passes_clear(@stock.joints, old @points, @points)
   claim passes_outside(@stock.joints, old @points, @points, old @core, @core)
+  claim passes_round_root(@stock, old @points, @points, old @core, @core)
 
   // A buried fold slides only when the pull beats the friction on it.
   claim if tug is some(fold) and @points[fold.joint] != (old @points)[fold.joint] {

@@ -1,9 +1,34 @@
 // An exact test that a moving strip never enters a bolt. The turns that are still wound on lie too
 // close together to be told apart, so they count as one solid core.
-import ./clearance { Axis, Segment, Share, Sweep, between, is_share, mix, whole, x_at, y_at }
+import ./clearance { Axis, Point, Segment, Share, Sweep, between, is_share, mix, whole, x_at, y_at }
 
 // A core is all that's within its radius of the board.
 pub data Core { board: Segment, radius: u16 }
+
+// A board is marked off in this many equal parts.
+const board_parts = 1024
+
+fn Core.mark(self, part: Int) -> Point {
+  require 0 <= part <= board_parts
+
+  (start, end, rest) = (@board.start, @board.end, board_parts - part)
+  Point {
+    x: i32((start.x * rest + end.x * part) / board_parts),
+    y: i32((start.y * rest + end.y * part) / board_parts),
+  }
+}
+
+// The mark on the board that's level with a point, or the board's end if the point is past it.
+pub fn Core.foot_of(self, point: Point) -> Point {
+  claim any part in 0..=board_parts { result == @mark(part) }
+
+  way = between(@board.start, @board.end)
+  length = way.measure(@board.end) - way.measure(@board.start)
+  done = way.measure(point) - way.measure(@board.start)
+  @mark(
+    if done <= 0 { 0 } else if done >= length { board_parts } else { done * board_parts / length }
+  )
+}
 
 spec fn is_beyond(
   strip: Sweep,

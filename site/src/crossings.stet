@@ -2,7 +2,7 @@
 import ./clearance { Point, Segment, Sweep, never_meet, stay_clear }
 import ./core { Core, never_enters, stays_out }
 import ./neighbors
-import ./stock { Joint }
+import ./stock { Joint, Stock }
 
 // No strip meets another at any moment, as the joints go from one set of places to the other.
 pub spec fn passes_clear(joints: [Joint], from: [Point], to: [Point]) -> Bool {
@@ -167,6 +167,34 @@ pub proof fn ends_outside(joints: [Joint], from: [Point], to: [Point], was: Core
       never_enters(strip_sweep(joints, to, to, at), solid.board.at_rest(), solid.radius)
     } by {
       core.out_at_the_end(strip_sweep(joints, from, to, at), board_sweep(was, solid), solid.radius)
+    }
+  }
+}
+
+// The cloth's root is the last joint of a length that's still on its bolt. Its tie is the line from
+// there to the board. Loose cloth could only cross that by going through the turn that it leads to.
+fn tie_sweep(from: Point, to: Point, was: Core?, now: Core) -> Sweep {
+  Sweep {
+    before: Segment { start: from, end: (was else now).foot_of(from) },
+    after: Segment { start: to, end: now.foot_of(to) },
+  }
+}
+
+// No strip meets the tie at any moment, apart from the one that ends at the root.
+pub spec fn passes_round_root(
+  count: Stock,
+  from: [Point],
+  to: [Point],
+  was: Core?,
+  now: Core?,
+) -> Bool {
+  root = count.joints.size - 1
+  from.size == count.joints.size and to.size == count.joints.size and every at in 0..root {
+    if count.open is not none and now is some(solid) {
+      never_meet(
+        strip_sweep(count.joints, from, to, at),
+        tie_sweep(from[root], to[root], was, solid),
+      )
     }
   }
 }

@@ -43,6 +43,17 @@ fn depth_inside(turn: [Vector], place: Vector) -> F64 {
   if is_inside { least } else { 0.0 }
 }
 
+// Whether a strip runs between the chosen bolt's board and the joint that's coming off it.
+fn is_under_root(shown: Stall, strip: Size) -> Bool {
+  last = shown.cloth.points.size - 1
+  if not shown.is_attached() or strip == last { return false }
+  (root, pose) = (shown.place(last), shown.pose())
+  foot = pose.back.toward(pose.front, root.share_along(pose.back, pose.front).clamp(0.0, 1.0))
+  (start, end) = (shown.place(strip - 1), shown.place(strip))
+  (foot - root).cross(start - root) * (foot - root).cross(end - root) < 0.0
+    and (end - start).cross(root - start) * (end - start).cross(foot - start) < 0.0
+}
+
 // Plays, and checks sixty times a second that no cloth is in the bolt or the furniture, or torn.
 fn watch(edit seller: Seller, seconds: F64) {
   for step in 0..(seconds * F64(steps_per_second)).to_int_clamped() {
@@ -53,7 +64,9 @@ fn watch(edit seller: Seller, seconds: F64) {
       place = seller.stall.place(at)
       expect stage.Solid.all.all(solid => solid.clearing(place).distance > -0.01)
       if place.y < stage.counter_top { expect depth_inside(turn, place) <= 2.5 }
-      if joint is not :hem { expect (place - seller.stall.place(at - 1)).length() < 60.0 }
+      if joint is :hem { continue }
+      expect (place - seller.stall.place(at - 1)).length() < 60.0
+      expect not is_under_root(seller.stall, at)
     }
   }
 }

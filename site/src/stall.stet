@@ -41,6 +41,7 @@ pub type Stall {
   has_jammed: Bool = false,
 }
   claim @cloth.stock.open is none or @cloth.stock.open == @chosen
+  claim @cloth.stock.open is none or @cloth.core is not none
   // The core that the cloth keeps out of is the chosen bolt's, once that has left the stack.
   claim if @cloth.core is some(solid) {
     solid == core_of(@bolt, @cloth.stock.wound[@chosen], @arrival)
