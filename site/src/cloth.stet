@@ -4,7 +4,7 @@ import ./clearance { Point, Segment, Sweep, never_meet, stay_clear }
 import ./core { Core, never_enters, stays_out }
 import ./crossings {
   clashes, ends_clear, ends_outside, intruders, passes_clear, passes_outside, passes_round_root,
-  strip_sweep,
+  strip_sweep, ends_round_root, tie_sweep, trespassers,
 }
 import ./friction { Tug }
 import ./stock { BoltId, Joint, Stock }
@@ -63,11 +63,26 @@ pub fn Cloth.move_to(
   false
 }
 
-// The strips that might meet another, or the bolt, on the way to their targets.
+// The strips that might meet another, or the bolt or its tie, on the way to their targets.
 fn Cloth.obstructed(self, targets: [Point], core: Core?) -> List<Size> {
   proved require targets.size == @points.size
 
-  clashes(@stock.joints, @points, targets) + intruders(@stock.joints, @points, targets, @core, core)
+  clashes(@stock.joints, @points, targets)
+    + intruders(@stock.joints, @points, targets, @core, core)
+    + @caught_at_root(targets, core)
+}
+
+// The strips that might meet the tie. If there are any, the root has to wait with them.
+fn Cloth.caught_at_root(self, targets: [Point], core: Core?) -> List<Size> {
+  proved require targets.size == @points.size
+  claim if result.is_empty() { passes_round_root(@stock, @points, targets, @core, core) }
+
+  solid = core else return []
+  if @stock.open is none { return [] }
+  root: Size = @points.size - 1
+  tie = tie_sweep(@points[root], targets[root], @core, solid)
+  caught = trespassers(@stock.joints, @points, targets, root, tie)
+  if caught.is_empty() { caught } else { caught + [root] }
 }
 
 // Moves the bolt, and each joint to its target, apart from those that have to wait for something in
@@ -78,6 +93,7 @@ fn Cloth.move_where_clear(edit self, targets: [Point], core: Core?) -> Bool {
   claim if result { @core == core } else { identical(self, old self) }
   claim passes_clear(@stock.joints, old @points, @points)
   claim passes_outside(@stock.joints, old @points, @points, old @core, @core)
+  claim passes_round_root(@stock, old @points, @points, old @core, @core)
   claim every at in 0..@points.size {
     @points[at] == targets[at] or @points[at] == (old @points)[at]
   }
@@ -96,6 +112,7 @@ fn Cloth.move_where_clear(edit self, targets: [Point], core: Core?) -> Bool {
     if blocked.is_empty() {
       proof ends_clear(@stock.joints, @points, allowed)
       proof ends_outside(@stock.joints, @points, allowed, @core, core)
+      proof ends_round_root(@stock, @points, allowed, @core, core)
       (@points, @core) = (allowed, core)
       return true
     }
@@ -119,6 +136,15 @@ fn Cloth.is_outside(self, core: Core?) -> Bool {
   intruders(@stock.joints, @points, @points, core, core).is_empty()
 }
 
+// Whether a point could become the root, with none of the first so many strips lying under it.
+fn Cloth.can_root_at(self, point: Point, strips: Int, core: Core?) -> Bool {
+  proved require strips <= @points.size
+
+  solid = core else return true
+  trespassers(@stock.joints, @points, @points, strips, tie_sweep(point, point, core, solid))
+    .is_empty()
+}
+
 // Whether a new joint could go at this point. If it's woven on, so could the strip that leads to
 // it.
 fn Cloth.has_room(self, point: Point, is_woven_on: Bool, core: Core?) -> Bool {
@@ -133,6 +159,7 @@ fn Cloth.has_room(self, point: Point, is_woven_on: Bool, core: Core?) -> Bool {
     return false
   }
 
+  if not @can_root_at(point, @points.size, core) { return false }
   @points.size.all_below(at => {
     added = if at + 1 == @points.size { tip } else { strip }
     stay_clear(strip_sweep(@stock.joints, @points, @points, at), added.at_rest())
@@ -167,7 +194,8 @@ pub fn Cloth.unwind(edit self, point: Point, core: Core? = none) -> Bool {
   true
 }
 
-// Puts the last strip back on the bolt, unless there's none or the bolt has no room to grow.
+// Puts the last strip back on the bolt, unless there's none, it would trap other cloth, or the bolt
+// has no room to grow.
 pub fn Cloth.rewind(edit self, core: Core? = none) -> Bool {
   claim if result {
     @points == (old @points)[..old @points.size - 1] and @core == core
@@ -175,6 +203,8 @@ pub fn Cloth.rewind(edit self, core: Core? = none) -> Bool {
     identical(self, old self)
   }
 
+  next_root = @points.size - 2
+  if next_root < 0 or not @can_root_at(@points[next_root], next_root, core) { return false }
   if not @is_outside(core) or not @stock.rewind() { return false }
   _ = @points.pop()
   @core = core

@@ -54,6 +54,7 @@ fn core_at(y: i32, radius: u16 = 8) -> Core {
 
 test "a joint that would enter the bolt waits, and the others move" {
   var cloth = two_layers(), targets = copy cloth.points
+  cloth.cut()
   expect cloth.move_to(targets, core: core_at(-20))
   targets[0] = point(0, -12)
   targets[2] = point(20, -11)
@@ -63,6 +64,7 @@ test "a joint that would enter the bolt waits, and the others move" {
 
 test "a bolt waits for the cloth that it would come down on, and follows it once it moves" {
   var cloth = two_layers(), targets = copy cloth.points
+  cloth.cut()
   expect cloth.move_to(targets, core: core_at(-20))
   targets[5] = point(20, 12)
   expect not cloth.move_to(targets, core: core_at(each(-8, 50)))
@@ -81,6 +83,33 @@ test "a bolt doesn't grow over loose cloth, and no strip or hem is put inside it
   expect not cloth.rewind(core: core_at(30, radius: 20))
   expect cloth.rewind(core: core_at(30, radius: 19))
   expect cloth.unwind(point(20, 21), core: core_at(30))
+}
+
+// One strip lies on a bolt, and another length comes down to the bolt on its right.
+fn beside_a_root() -> Cloth {
+  var cloth = Cloth(core: core_at(30))
+  expect cloth.begin(0, point(0, 20)) and cloth.unwind(point(10, 20), core: core_at(30))
+  expect cloth.begin(1, point(15, 0)) and cloth.unwind(point(15, 15), core: core_at(30))
+  cloth
+}
+
+test "no cloth slides under the end that's coming off a bolt, until that's cut" {
+  var cloth = beside_a_root(), targets = copy cloth.points
+  targets[1] = point(18, 20)
+  expect cloth.move_to(targets, core: core_at(30)) and cloth.points[1] == point(10, 20)
+  cloth.cut()
+  expect cloth.move_to(targets, core: core_at(30)) and cloth.points[1] == point(18, 20)
+}
+
+test "a strip doesn't come off a bolt through cloth that's lying on it, or go on over that cloth" {
+  var cloth = beside_a_root()
+  expect not cloth.unwind(point(5, 15), core: core_at(30))
+  expect not cloth.begin(2, point(5, 15))
+
+  var targets = copy cloth.points
+  targets[2] = point(5, 0)
+  expect cloth.move_to(targets, core: core_at(30)) and cloth.points == targets
+  expect not cloth.rewind(core: core_at(30))
 }
 
 fn side(from: Point, to: Point, other: Point) -> Int {

@@ -173,7 +173,7 @@ pub proof fn ends_outside(joints: [Joint], from: [Point], to: [Point], was: Core
 
 // The cloth's root is the last joint of a length that's still on its bolt. Its tie is the line from
 // there to the board. Loose cloth could only cross that by going through the turn that it leads to.
-fn tie_sweep(from: Point, to: Point, was: Core?, now: Core) -> Sweep {
+pub fn tie_sweep(from: Point, to: Point, was: Core?, now: Core) -> Sweep {
   Sweep {
     before: Segment { start: from, end: (was else now).foot_of(from) },
     after: Segment { start: to, end: now.foot_of(to) },
@@ -192,6 +192,52 @@ pub spec fn passes_round_root(
   from.size == count.joints.size and to.size == count.joints.size and every at in 0..root {
     if count.open is not none and now is some(solid) {
       never_meet(
+        strip_sweep(count.joints, from, to, at),
+        tie_sweep(from[root], to[root], was, solid),
+      )
+    }
+  }
+}
+
+// Those of the first so many strips that might meet a tie on the way.
+pub fn trespassers(
+  joints: [Joint],
+  from: [Point],
+  to: [Point],
+  strips: Int,
+  tie: Sweep,
+) -> List<Size> {
+  proved require from.size == joints.size and to.size == joints.size and strips <= joints.size
+  claim if result.is_empty() {
+    every at in 0..strips { never_meet(strip_sweep(joints, from, to, at), tie) }
+  }
+
+  claim every at in result { at < joints.size }
+
+  var found = List<Size>()
+  for at in 0..strips {
+    if not misses(strip_sweep(joints, from, to, at), tie) { found.push(at) }
+  }
+
+  found
+}
+
+fn misses(a: Sweep, b: Sweep) -> Bool {
+  claim if result { never_meet(a, b) } by { clearance.distant_never_meet(a, b) }
+
+  not a.bounds().is_within(0, b.bounds()) or stay_clear(a, b)
+}
+
+pub proof fn ends_round_root(count: Stock, from: [Point], to: [Point], was: Core?, now: Core?) {
+  require passes_round_root(count, from, to, was, now)
+  claim passes_round_root(count, to, to, now, now)
+
+  root = count.joints.size - 1
+  if count.open is not none and now is some(solid) {
+    prove every at in 0..root {
+      never_meet(strip_sweep(count.joints, to, to, at), tie_sweep(to[root], to[root], now, solid))
+    } by {
+      clearance.apart_at_the_end(
         strip_sweep(count.joints, from, to, at),
         tie_sweep(from[root], to[root], was, solid),
       )
