@@ -144,6 +144,14 @@ test "a fold's friction is its cotton's grip times the weight on both its faces"
   expect stall.tug() is none
 }
 
+test "the end of the top layer isn't buried, though the end of the length before it is" {
+  var stall = stacked(:stiff)
+  stall.pinch(2 * 61 - 1)
+  expect stall.tug() is not none
+  stall.pinch(2 * 61)
+  expect stall.tug() is none
+}
+
 test "a layer that isn't buried is held by its own cotton's grip too" {
   set_time_limit(120s)
   (finish, grip) = each((Finish.stiff, 0.45), (Finish.washed, 0.16))
