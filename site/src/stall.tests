@@ -106,16 +106,18 @@ test "every fold with a layer over it is buried, and holds until the pull beats 
   }
 }
 
-// Three lengths of 60 strips, lying flat on top of each other.
-fn stacked(finish: Finish) -> Stall {
+// Three lengths of 60 strips, lying flat on top of each other. They run from left to right, unless
+// they zigzag, so that each begins over the end of the one before.
+fn stacked(finish: Finish, zigzags: Bool = false) -> Stall {
   var stall = Stall { finish }
   for layer in 0..3 {
     y = stage.ground - 2.5 - 5.0 * F64(layer)
-    expect stall.cloth.begin(layer + 1, point_at(Vector(400.0, y)))
+    (x, pace) = if zigzags and layer == 1 { (1000.0, -10.0) } else { (400.0, 10.0) }
+    expect stall.cloth.begin(layer + 1, point_at(Vector(x, y)))
     stall.fit_joints()
     for strip in 1..=60 {
       expect stall.cloth.unwind(
-        point_at(Vector(400.0 + 10.0 * F64(strip), y)),
+        point_at(Vector(x + pace * F64(strip), y)),
         core: copy stall.cloth.core,
       )
       stall.fit_joints()
@@ -142,6 +144,25 @@ test "a fold's friction is its cotton's grip times the weight on both its faces"
   stall.pinch(2 * 61 + 30)
   run(edit stall, 0.2)
   expect stall.tug() is none
+}
+
+test "wherever a layer is pinched, its friction is for its own strips, and all that's on them" {
+  set_time_limit(120s)
+  (finish, grip) = each((Finish.stiff, 0.45), (Finish.washed, 0.16))
+  var stall = stacked(finish, zigzags: each(false, true))
+  for inch in 0..=60 {
+    grams = 4.0 * F64(min(inch + 14, 60) - max(inch - 14, 0) + 1)
+    for (hem, layers) in [(0, 2.0 + 3.0), (61, 1.0 + 2.0)] {
+      stall.pinch(hem + inch)
+
+      // It may be out by the one strip at the edge of the fold.
+      friction = F64(stall.tug()?.friction() else 0)
+      expect friction.is_near(grip * layers * grams, grip * layers * 4.0)
+    }
+
+    stall.pinch(2 * 61 + inch)
+    expect stall.tug() is none
+  }
 }
 
 test "the end of the top layer isn't buried, though the end of the length before it is" {
