@@ -65,10 +65,7 @@ proof fn one_point_is_over(strip: Segment, a: Share, b: Share, joint: Point) {
 
 // Whether a strip is part of the cloth on either side of a joint.
 fn is_beside(joints: [Joint], strip: Size, joint: Size) -> Bool {
-  require strip < joints.size and joint < joints.size
-
-  joint - own_strips < strip <= joint + own_strips
-    and not joints[min(strip, joint) + 1..=max(strip, joint)].has(:hem)
+  joint - own_strips < strip <= joint + own_strips and stock.is_one_length(joints, strip, joint)
 }
 
 pub fn has_layer_over(joints: [Joint], points: [Point], joint: Size) -> Bool {

@@ -3,6 +3,7 @@ import ./contacts { Contact }
 import ./friction { Finish, Grams, Tug }
 import ./motion { Motion }
 import ./stage { gravity }
+import ./stock { Joint }
 import ./vector { Vector }
 
 const pull_per_pixel = 5.0 * gravity
@@ -14,8 +15,8 @@ const steadiness = 0.9
 const eagerness = 0.12
 const top_speed = 3.0
 
-// A fold is the cloth within this many strips of the pinch. It's buried if a layer lies over the
-// pinch, or if other cloth weighs on the middle of it.
+// A fold is the pinched length of cloth, for this many strips each way. It's buried if a layer lies
+// over the pinch, or if other cloth weighs on the middle of it.
 const fold_reach = 14
 const middle_reach = 7
 const burying_weight = 4.0 * gravity
@@ -34,8 +35,8 @@ pub type Hand {
   pub readonly is_buried: Bool,
 }
 
-pub fn Hand.new(joint: Size, place: Vector, touching: [Contact], is_covered: Bool) -> Hand {
-  (load, cover) = (load_on(joint, touching), cover_on(joint, touching))
+pub fn Hand.new(joint: Size, place: Vector, joints: [Joint], touching: [Contact], is_covered: Bool) -> Hand {
+  (load, cover) = (load_on(joint, joints, touching), cover_on(joint, joints, touching))
   is_weighed_down = cover > burying_weight
   Hand {
     joint,
@@ -48,29 +49,33 @@ pub fn Hand.new(joint: Size, place: Vector, touching: [Contact], is_covered: Boo
   }
 }
 
+fn is_in_fold(joint: Size, pinch: Size, joints: [Joint], reach: Int) -> Bool {
+  (joint - pinch).abs() <= reach and stock.is_one_length(joints, joint, pinch)
+}
+
 // This is 1 if a contact's joint is in the fold, -1 if its strip is, and 0 for neither or both.
-fn side_of(contact: Contact, pinch: Size, reach: Int) -> F64 {
-  has_joint = (Int(contact.joint) - pinch).abs() <= reach
-  has_strip = contact.strip is some(strip) and (Int(strip) - pinch).abs() <= reach
+fn side_of(contact: Contact, pinch: Size, joints: [Joint], reach: Int) -> F64 {
+  has_joint = is_in_fold(contact.joint, pinch, joints, reach)
+  has_strip = contact.strip is some(strip) and is_in_fold(strip, pinch, joints, reach)
   if has_joint == has_strip { 0.0 } else if has_joint { 1.0 } else { -1.0 }
 }
 
-fn load_on(pinch: Size, touching: [Contact]) -> F64 {
-  touching.sum(contact => contact.push * side_of(contact, pinch, fold_reach).abs())
+fn load_on(pinch: Size, joints: [Joint], touching: [Contact]) -> F64 {
+  touching.sum(contact => contact.push * side_of(contact, pinch, joints, fold_reach).abs())
 }
 
-fn cover_on(pinch: Size, touching: [Contact]) -> F64 {
+fn cover_on(pinch: Size, joints: [Joint], touching: [Contact]) -> F64 {
   touching.sum(contact => {
     if contact.strip is none { return 0.0 }
-    contact.push * max(contact.normal.y * side_of(contact, pinch, middle_reach), 0.0)
+    contact.push * max(contact.normal.y * side_of(contact, pinch, joints, middle_reach), 0.0)
   })
 }
 
-pub fn Hand.advance(edit self, touching: [Contact], motion: Motion, is_covered: Bool) {
+pub fn Hand.advance(edit self, joints: [Joint], touching: [Contact], motion: Motion, is_covered: Bool) {
   @velocity = ((@target - @place) * eagerness).limited_to(top_speed)
   @place += @velocity
-  @load += (load_on(@joint, touching) - @load) * feel
-  @cover += (cover_on(@joint, touching) - @cover) * feel
+  @load += (load_on(@joint, joints, touching) - @load) * feel
+  @cover += (cover_on(@joint, joints, touching) - @cover) * feel
 
   // Cloth that slaps against itself in the air isn't weighed down.
   is_still = motion.velocities[@joint].length() < 0.02

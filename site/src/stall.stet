@@ -117,7 +117,7 @@ pub fn Stall.is_covered(self, joint: Size) -> Bool {
 }
 
 fn Stall.hand_on(self, joint: Size) -> Hand {
-  Hand(joint, @place(joint), @touching, @is_covered(joint))
+  Hand(joint, @place(joint), @cloth.stock.joints, @touching, @is_covered(joint))
 }
 
 pub fn Stall.pinch(edit self, joint: Size) {
@@ -286,7 +286,10 @@ fn Stall.pull_by_hand(edit self, edit moving: Motion, is_covered: Bool) {
     @hand is some(holding) and holding.joint == held.joint and (holding.is_buried or not is_covered)
   }
 
-  if edit @hand is some(holding) { holding.advance(@touching, moving, is_covered) }
+  if edit @hand is some(holding) {
+    holding.advance(@cloth.stock.joints, @touching, moving, is_covered)
+  }
+
   if @tug() is some(tug) and not tug.beats_friction() {
     moving.stuck = tug.joint
   } else if @hand is some(holding) {

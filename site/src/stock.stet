@@ -24,6 +24,11 @@ pub spec fn strips_from(joints: [Joint], bolt: Int) -> Int {
   joints.count(joint => is_from(joint, bolt))
 }
 
+// Whether cloth runs unbroken from one joint to another.
+pub fn is_one_length(joints: [Joint], a: Size, b: Size) -> Bool {
+  max(a, b) < joints.size and not joints[min(a, b) + 1..=max(a, b)].has(:hem)
+}
+
 pub type Stock {
   pub readonly wound: [StripCount; bolt_count] = [strips_per_bolt; bolt_count],
   pub readonly joints: List<Joint> = [],
