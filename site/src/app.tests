@@ -152,6 +152,17 @@ test "dragging the cloth pulls it off the bolt, and it falls when it's let go" {
   expect tab.attribute(bolt_button(2), "aria-pressed") == "true"
 }
 
+test "the cloth can be dragged straight after typing a number for the prints" {
+  set_time_limit(120s)
+  tab = opened()
+  tab.type("Prints no.", "7")
+  point(tab, 500.0, 420.0)
+  tab.pointer_down()
+  point(tab, 1100.0, 200.0)
+  wait(1s)
+  expect tab.value("Prints no.") == "7" and counts(tab, 0).1 > 65
+}
+
 test "a second finger doesn't take the cloth, and an interruption lets it go" {
   set_time_limit(120s)
   tab = opened()
