@@ -163,6 +163,35 @@ test "the cloth can be dragged straight after typing a number for the prints" {
   expect tab.value("Prints no.") == "7" and counts(tab, 0).1 > 65
 }
 
+test "a drag outlasts a change of prints, cotton or size, and ends wherever it's let go" {
+  set_time_limit(240s)
+  (tab, is_finger) = (opened(), each(false, true))
+  if is_finger {
+    tab.finger_down(css(".cloth"), 500.0 * scale(tab), 420.0 * scale(tab))
+  } else {
+    point(tab, 500.0, 420.0)
+    tab.pointer_down()
+  }
+
+  each(
+    tab.press_in("New prints", "enter"),
+    tab.press_in("Washed soft", "enter"),
+    tab.resize(1000, 700),
+  )
+  wait(100ms)
+  expect tab.count(css(".holding")) == 1
+  if is_finger {
+    tab.finger_move(css("h1"), 5.0, 5.0)
+    tab.finger_up()
+  } else {
+    tab.point_at(css("h1"), 5.0, 5.0)
+    tab.pointer_up()
+  }
+
+  wait(100ms)
+  expect tab.count(css(".holding")) == 0
+}
+
 test "a second finger doesn't take the cloth, and an interruption lets it go" {
   set_time_limit(120s)
   tab = opened()
