@@ -307,3 +307,15 @@ test "the cloth is painted in the print of the bolt that it comes from" {
   wait(4s)
   expect redness(tab) < 0
 }
+
+test "cloth that's at rest is painted again when the prints change" {
+  set_time_limit(120s)
+  tab = Twins().tab
+  expect redness(tab) > 20
+
+  // The first bolt of these is green.
+  tab.type("Prints no.", "1")
+  tab.press("enter")
+  wait(100ms)
+  expect redness(tab) < 0
+}

@@ -4,7 +4,7 @@ import browser
 import ./backdrop
 import ./caption { Caption }
 import ./fabric { Fabric }
-import ./market
+import ./market { Seed }
 import ./picking
 import ./picture { Picture }
 import ./stage
@@ -26,7 +26,6 @@ pub view Scene() {
     <canvas class="backdrop" aria-hidden="true" on.mount={await keep_backdrop(element)}></canvas>
     <canvas
       class="cloth"
-      key={market.seed}
       role="img"
       aria-label="A market stall, with a bolt of cloth at the edge of its counter"
       class.can-grab={@is_over_cloth}
@@ -55,11 +54,17 @@ fn keep_backdrop(canvas: HTMLCanvasElement) {
   }
 }
 
+// New prints go on the same canvas, since a drag would end with the element that it began on.
 fn animate(canvas: HTMLCanvasElement) {
   pen = canvas.get_context("2d") else return
-  fabrics = market.designs.map(print => Fabric(print))
+  var printed: Seed? = none, fabrics = List<Fabric>()
   var last_frame = await Window.next_frame(), is_stale = true
   loop {
+    if printed != market.seed {
+      (printed, fabrics) = (market.seed, market.designs.map(print => Fabric(print)))
+      is_stale = true
+    }
+
     if fit(canvas) or is_stale {
       Picture { pen, zoom: zoom_of(canvas), fabrics }.paint(market.trader.stall, market.hand_offset)
     }
