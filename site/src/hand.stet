@@ -35,7 +35,13 @@ pub type Hand {
   pub readonly is_buried: Bool,
 }
 
-pub fn Hand.new(joint: Size, place: Vector, joints: [Joint], touching: [Contact], is_covered: Bool) -> Hand {
+pub fn Hand.new(
+  joint: Size,
+  place: Vector,
+  joints: [Joint],
+  touching: [Contact],
+  is_covered: Bool,
+) -> Hand {
   (load, cover) = (load_on(joint, joints, touching), cover_on(joint, joints, touching))
   is_weighed_down = cover > burying_weight
   Hand {
@@ -71,7 +77,13 @@ fn cover_on(pinch: Size, joints: [Joint], touching: [Contact]) -> F64 {
   })
 }
 
-pub fn Hand.advance(edit self, joints: [Joint], touching: [Contact], motion: Motion, is_covered: Bool) {
+pub fn Hand.advance(
+  edit self,
+  joints: [Joint],
+  touching: [Contact],
+  motion: Motion,
+  is_covered: Bool,
+) {
   @velocity = ((@target - @place) * eagerness).limited_to(top_speed)
   @place += @velocity
   @load += (load_on(@joint, joints, touching) - @load) * feel

@@ -1,6 +1,6 @@
 import test_tabs { BrowserTab, css, open_tab, wait }
 
-import ./seller { Seller }
+import ./seller { Move, Seller }
 import ./stage
 import ./stock { BoltId }
 
@@ -23,6 +23,22 @@ fn Twins.settle(edit self) {
   }
 
   wait(1s * steps / stage.steps_per_second + 200ms)
+}
+
+// At 40 frames a second, each frame is just 12 steps, so she can also keep up with moving cloth.
+pub fn Twins.keep_in_step(self) {
+  @tab.set_frame_rate(40)
+  wait(100ms)
+}
+
+pub fn Twins.press(edit self, button: Str, move: Move) {
+  @tab.click(button)
+  @seller.start(move)
+}
+
+pub fn Twins.play(edit self, tenths: Int) {
+  for _ in 0..tenths * stage.steps_per_second / 10 { @seller.step() }
+  wait(100ms * tenths)
 }
 
 pub fn Twins.wash(edit self) {

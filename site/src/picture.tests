@@ -101,6 +101,21 @@ fn is_on_end(bolt: ShownBolt, pixel: Vector) -> Bool {
   (pixel - nearest).length() < 30.0
 }
 
+// Returns false if there's no telling what the pixel should be.
+fn check_pixel(
+  tab: BrowserTab,
+  edges: [Edge],
+  bolts: [ShownBolt],
+  pixel: Vector,
+  zoom: F64,
+) -> Bool {
+  if bolts.any(bolt => is_on_end(bolt, pixel)) { return false }
+  dye = plain_dye(tab, edges, pixel) else return false
+  painted = tab.color_at(css(".cloth"), pixel.x * zoom, pixel.y * zoom)
+  expect is_same_dye(painted, dye) or is_same_dye(painted, sunlit(dye))
+  true
+}
+
 test "each pixel of cloth shows the nearest layer, in that strip's own slice of its own print" {
   set_time_limit(300s)
   var twins = Twins()
@@ -115,11 +130,7 @@ test "each pixel of cloth shows the nearest layer, in that strip's own slice of 
   for x in 0..1280 by 9 {
     for y in 0..680 by 7 {
       pixel = Vector(F64(x), F64(y))
-      if bolts.any(bolt => is_on_end(bolt, pixel)) { continue }
-      dye = plain_dye(tab, edges, pixel) else continue
-      painted = tab.color_at(css(".cloth"), pixel.x * zoom, pixel.y * zoom)
-      expect is_same_dye(painted, dye) or is_same_dye(painted, sunlit(dye))
-
+      if not check_pixel(tab, edges, bolts, pixel, zoom) { continue }
       spots = spots_behind(edges, pixel)
       bolt = spots[0].strip.bolt
       if y < 330 { on_counter[bolt] += 1 } else { below[bolt] += 1 }
@@ -131,4 +142,40 @@ test "each pixel of cloth shows the nearest layer, in that strip's own slice of 
   expect on_counter.all(count => count >= 5)
     and below[..3].all(count => count >= 20)
     and overlaps >= 50
+}
+
+// Checks the pixels round the chosen bolt. Returns how many have the bolt in front of loose cloth.
+fn check_bolt(twins: Twins) -> Int {
+  (tab, shown) = (twins.tab, twins.seller.stall)
+  (edges, bolts) = (edges_of(shown), counter.shown_bolts(shown))
+  zoom = tab.bounding_box(css(".cloth")).width / 1280.0
+  first_wound = 216 - shown.wound()
+  var hiding_cloth = 0
+  for x in 330..580 by 9 {
+    for y in 130..320 by 7 {
+      pixel = Vector(F64(x), F64(y))
+      if not check_pixel(tab, edges, bolts, pixel, zoom) { continue }
+      numbers = spots_behind(edges, pixel)
+        .filter(spot => spot.strip.bolt == shown.chosen)
+        .map(spot => spot.strip.number)
+      if numbers.first() is some(nearest)
+          and nearest >= first_wound
+          and numbers.any(number => number < first_wound) {
+        hiding_cloth += 1
+      }
+    }
+  }
+
+  hiding_cloth
+}
+
+test "cloth that's whipped over the bolt by winding back goes behind it" {
+  set_time_limit(120s)
+  var twins = Twins()
+  twins.keep_in_step()
+  twins.press("Fling", :fling)
+  twins.play(3)
+  twins.press("Wind back", :wind_back)
+  twins.play(12)
+  expect check_bolt(twins) >= 10
 }
