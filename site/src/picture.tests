@@ -1,6 +1,7 @@
 import test_tabs { BrowserTab, TestColor, css }
 
 import ./helpers { Twins }
+import ./seller { Move }
 import ./stock { Strip }
 
 with test_tabs
@@ -178,4 +179,23 @@ test "cloth that's whipped over the bolt by winding back goes behind it" {
   twins.press("Wind back", :wind_back)
   twins.play(12)
   expect check_bolt(twins) >= 10
+}
+
+test "as cloth whips round a turning bolt, each pixel shows whichever is nearer" {
+  set_time_limit(300s)
+  var twins = Twins(), hiding_cloth = 0
+  twins.keep_in_step()
+  presses = each(
+    [("Fling", Move.fling, 3), ("Wind back", :wind_back, 20)][..],
+    [("Snap", Move.snap, 4), ("Snap", :snap, 6), ("Wind back", :wind_back, 14)][..],
+  )
+  for (button, move, tenths) in presses {
+    twins.press(button, move)
+    for tenth in 1..=tenths {
+      twins.play(1)
+      if tenth % 3 == 0 { hiding_cloth += check_bolt(twins) }
+    }
+  }
+
+  expect hiding_cloth >= 30
 }
