@@ -159,7 +159,7 @@ pub fn Pose.lifted_out(self, place: Vector) -> Vector {
   if away.dot(away) >= least * least { place } else { on_board + away.unit() * least }
 }
 
-fn Pose.on_board(self, place: Vector) -> Vector {
+pub fn Pose.on_board(self, place: Vector) -> Vector {
   @back.toward(@front, place.share_along(@back, @front).clamp(0.0, 1.0))
 }
 

@@ -1,7 +1,8 @@
-// Paints all that moves, and the counter's top, which has cloth both behind it and in front.
+// Paints all that moves, and the counter's top. That and the bolt have cloth both behind and in
+// front.
 import browser
 
-import ./bolt { bare_radius }
+import ./bolt { Pose, bare_radius }
 import ./brush { Pen }
 import ./counter { ShownBolt }
 import ./drape { Panel, depth }
@@ -22,8 +23,17 @@ pub fn Picture.paint(self, stall: Stall, hand_offset: Vector) {
   @paint_panels(far_to_near.filter(showing => is_under_counter(showing.panel)))
   @paint_slab()
   bolts = counter.shown_bolts(stall)
-  for shown in bolts { @paint_bolt_side(shown) }
-  @paint_panels(far_to_near.filter(showing => not is_under_counter(showing.panel)))
+  pose = stall.pose()
+  in_view = far_to_near.filter(showing => not is_under_counter(showing.panel))
+  for shown in bolts {
+    if shown.id == stall.chosen {
+      @paint_panels(in_view.filter(showing => is_behind(showing.panel, pose)))
+    }
+
+    @paint_bolt_side(shown)
+  }
+
+  @paint_panels(in_view.filter(showing => not is_behind(showing.panel, pose)))
   @paint_slab_edge()
   for shown in bolts {
     @fabrics[shown.id].paint_bolt_end(@pen, shown.spiral, shown.back, shown.front)
@@ -49,6 +59,12 @@ fn Picture.paint_pinch(self, pinch: Vector, hand: Vector) {
 
 fn is_under_counter(panel: Panel) -> Bool {
   panel.start.x < counter_lip - 4.0 and panel.start.y > counter_top + slab_thickness / 2.0
+}
+
+// A panel is behind a bolt if it's on the side of the board that faces away from the viewer.
+fn is_behind(panel: Panel, pose: Pose) -> Bool {
+  middle = panel.start.toward(panel.end, 0.5)
+  (middle - pose.on_board(middle)).dot(depth) < 0.0
 }
 
 fn Picture.unskew(self) { @pen.set_transform(@zoom, 0, 0, @zoom, 0, 0) }
