@@ -267,6 +267,29 @@ test "the fold that she tugs stays put while her pull is light, and then comes o
   expect held_steps > 200 and seller.stall.place(joint).x > start.x + 150.0
 }
 
+// How far Tug a fold takes its fold, after each of these moves has had three seconds.
+fn tugged_after(moves: [Move], finish: Finish) -> F64 {
+  var seller = Seller()
+  seller.set_finish(finish)
+  play(edit seller, 3.0)
+  for move in moves {
+    seller.start(move)
+    play(edit seller, 3.0)
+  }
+
+  seller.start(:tug)
+  seller.step()
+  joint = seller.stall.hand?.joint else panic("she has found no fold")
+  start = seller.stall.place(joint)
+  watch(edit seller, 3.0)
+  (seller.stall.place(joint) - start).length()
+}
+
+test "she can tug a fold that has been flung to the far end of the mat" {
+  set_time_limit(120s)
+  expect tugged_after([:lower, :fling, :fling], :stiff) > 150.0
+}
+
 test "a bolt that she's stopped from laying out still ends up with an end to hold" {
   var seller = ready()
   seller.take_bolt(3)
