@@ -290,6 +290,12 @@ test "she can tug a fold that has been flung to the far end of the mat" {
   expect tugged_after([:lower, :fling, :fling], :stiff) > 150.0
 }
 
+test "wherever her moves have left the pile, the fold that she tugs comes out" {
+  set_time_limit(300s)
+  moves = [each(Move.fling, Move.lower), each(Move.fling, Move.snap), each(Move.fling, Move.lower)]
+  expect tugged_after(moves, each(Finish.stiff, Finish.washed)) > 150.0
+}
+
 test "a bolt that she's stopped from laying out still ends up with an end to hold" {
   var seller = ready()
   seller.take_bolt(3)
