@@ -23,6 +23,7 @@ pub type Seller {
   pub readonly is_at_rest: Bool = false,
   steps: Int = 0,
   last_seen: List<Vector> = [],
+  tug_way: Vector = Vector {},
 }
 
 pub fn Seller.new() -> Seller { Seller {} }
@@ -152,8 +153,18 @@ fn Seller.snap(edit self, seconds: F64) -> Bool {
 
 // She pulls gently at first, and then harder and harder.
 fn Seller.tug(edit self, seconds: F64) -> Bool {
-  if @stall.hand is none and @stall.deep_fold() is some(joint) { @stall.pinch(joint) }
+  if @stall.hand is none and @stall.deep_fold() is some(joint) {
+    @stall.pinch(joint)
+    @tug_way = way_out(@stall.place(joint))
+  }
+
   target = @stall.hand?.target else return false
-  @stall.move_hand(target + Vector(0.002 + 0.02 * seconds.powi(3), 0.0))
+  @stall.move_hand(target + @tug_way * (0.002 + 0.02 * seconds.powi(3)))
   seconds < 3.2
+}
+
+// She pulls toward whichever end of the mat is further, and a little upward. A layer that lies dead
+// flat wouldn't buckle, and could prop the fold against that end.
+fn way_out(fold: Vector) -> Vector {
+  Vector(if fold.x - stage.counter_side < stage.mat_end - fold.x { 1.0 } else { -1.0 }, -0.25)
 }
