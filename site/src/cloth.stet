@@ -249,6 +249,24 @@ pub proof fn strips_keep_out(
   )
 }
 
+pub proof fn strips_keep_off_the_tie(
+  count: Stock,
+  from: [Point],
+  to: [Point],
+  at: Size,
+  was: Core,
+  now: Core,
+) {
+  require passes_round_root(count, from, to, was, now) and count.open is not none
+  require 0 < at < count.joints.size - 1 and count.joints[at] != :hem
+
+  spec root = count.joints.size - 1
+  claim never_meet(between(from, to, at - 1, at), Sweep {
+    before: Segment { start: from[root], end: was.foot_of(from[root]) },
+    after: Segment { start: to[root], end: now.foot_of(to[root]) },
+  })
+}
+
 spec fn between(from: [Point], to: [Point], start: Size, end: Size) -> Sweep {
   require start <= end < from.size and end < to.size
 
