@@ -3,8 +3,8 @@
 import ./clearance { Point, Segment, Sweep, never_meet, stay_clear }
 import ./core { Core, never_enters, stays_out }
 import ./crossings {
-  clashes, ends_clear, ends_outside, intruders, passes_clear, passes_outside, passes_round_root,
-  strip_sweep, ends_round_root, tie_sweep, trespassers,
+  clashes, ends_clear, ends_outside, ends_round_root, intruders, passes_clear, passes_outside,
+  passes_round_root, strip_sweep, tie_sweep, trespassers,
 }
 import ./friction { Tug }
 import ./stock { BoltId, Joint, Stock }
@@ -112,6 +112,8 @@ fn Cloth.move_where_clear(edit self, targets: [Point], core: Core?) -> Bool {
     if blocked.is_empty() {
       proof ends_clear(@stock.joints, @points, allowed)
       proof ends_outside(@stock.joints, @points, allowed, @core, core)
+
+      // As with those two, what holds all through the move holds where it ends.
       proof ends_round_root(@stock, @points, allowed, @core, core)
       (@points, @core) = (allowed, core)
       return true

@@ -1,5 +1,5 @@
-// Paints all that moves, and the counter's top. That and the bolt have cloth both behind and in
-// front.
+// Paints all that moves, and the counter's top. Cloth can lie both behind and in front of that top,
+// and of the chosen bolt.
 import browser
 
 import ./bolt { Pose, bare_radius }
