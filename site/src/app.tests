@@ -84,6 +84,23 @@ test "taking another bolt leaves the first one's cloth on the mat, until Start o
   expect tab.attribute("Washed soft", "aria-pressed") == "true"
 }
 
+test "looking at each bolt of a fresh stall costs no cloth, even when it's washed" {
+  set_time_limit(240s)
+  tab = open_tab("/")
+  tab.set_frame_rate(30)
+  tab.click("Washed soft")
+  tab.click("Start over")
+  wait(10s)
+  expect 15 <= counts(tab, 0).1 <= 54
+  for bolt in 1..4 {
+    tab.click(bolt_button(bolt))
+    wait(8s)
+  }
+
+  expect tab.texts(css(".count"))[..3].all(text => text == "216 wound + 0 out")
+  expect 15 <= counts(tab, 3).1 <= 54
+}
+
 test "a number brings back its prints" {
   set_time_limit(120s)
   tab = open_tab("/")

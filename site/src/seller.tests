@@ -103,6 +103,33 @@ test "at a steady feed, the bolt flops faster and faster as it thins" {
   }
 }
 
+// A stall as Start over leaves it.
+fn fresh(finish: Finish) -> Seller {
+  var seller = Seller()
+  seller.set_finish(finish)
+  seller
+}
+
+fn lower_until(edit seller: Seller, strips: Int) {
+  seller.start(:lower)
+  while seller.stall.attached_strips() < strips { seller.step() }
+}
+
+// How many more strips come off the bolt in the ten seconds after she stops.
+fn run_on(take seller: Seller) -> Int {
+  seller.stop()
+  wound = seller.stall.wound()
+  play(edit seller, 10.0)
+  wound - seller.stall.wound()
+}
+
+test "no more than 18 strips come off after Lower is stopped" {
+  set_time_limit(120s)
+  var seller = fresh(each(Finish.stiff, Finish.washed))
+  lower_until(edit seller, each(37, 64, 106, 165))
+  expect run_on(seller) <= 18
+}
+
 test "winding back leaves only a short end hanging" {
   var seller = after_move(:lower, 4.0)
   expect seller.stall.wound() < 80
