@@ -22,6 +22,10 @@ const spin_lost_per_step = 0.002
 // this in the step of its slap, it would rise into that cloth.
 const highest_rebound = 0.02
 
+// A bolt that's being set down goes back to the face that it was on, if it has reared less than
+// this.
+const turning_back_angle = 1.0
+
 // Cloth comes free once its side of the bolt is within this angle of facing up.
 const peeling_angle = -0.9
 const gathering_angle = -1.2
@@ -87,6 +91,9 @@ pub fn Bolt.is_snagged(self, wound: StripCount) -> Bool {
   if @spin > 0.0 { @facing(wound) > 1.7 } else { @facing(wound) < -1.7 }
 }
 
+// The pixels a step that the seller pays out when she turns a bolt by hand.
+pub const steady_feed = 0.6
+
 // The spin that pays out so many pixels a step. A thinner bolt has to turn faster.
 pub fn spin_for(feed: F64, wound: StripCount) -> F64 {
   feed / (radius_with(wound) + 2.0 * half_board / pi)
@@ -101,6 +108,12 @@ pub fn inertia(wound: StripCount) -> F64 {
 pub fn Bolt.feel_weight(edit self, wound: StripCount) {
   @spin -= mass(wound) * gravity * half_board * @tilt.cos() / inertia(wound)
   @spin *= 1.0 - spin_lost_per_step
+}
+
+// Turns the bolt at an even pace until it lies flat, and then keeps it there.
+pub fn Bolt.set_down(edit self, wound: StripCount) {
+  pace = spin_for(steady_feed, wound)
+  @spin = if @tilt < turning_back_angle { -min(pace, @tilt) } else { pace }
 }
 
 pub fn Bolt.turn(edit self) {

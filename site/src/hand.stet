@@ -26,6 +26,7 @@ const feel = 0.03
 
 pub type Hand {
   pub readonly joint: Size,
+  pub readonly pinched_at: Vector,
   pub readonly place: Vector,
   pub target: Vector,
   velocity: Vector = Vector {},
@@ -46,6 +47,7 @@ pub fn Hand.new(
   is_weighed_down = cover > burying_weight
   Hand {
     joint,
+    pinched_at: place,
     place,
     target: place,
     load,

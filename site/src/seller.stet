@@ -2,6 +2,7 @@
 // a hand on the cloth, and she can also turn the bolt.
 import math { pi, tau }
 
+import ./bolt { steady_feed }
 import ./friction { Finish }
 import ./stage { steps_per_second }
 import ./stall { Stall }
@@ -12,7 +13,6 @@ pub type Move = present | fling | snap | lower | wind_back | tug
 
 // This many strips hang over the counter's edge when a bolt is first laid out.
 const presented_strips = 26
-const steady_feed = 0.6
 
 // The stall is at rest once no joint has gone this far in half a second.
 const least_stir = 0.3
@@ -44,6 +44,7 @@ pub fn Seller.start(edit self, move: Move) {
 }
 
 pub fn Seller.stop(edit self) {
+  if @move is some(:present | :lower | :wind_back) { @stall.steady_bolt() }
   (@move, @steps, @is_at_rest) = (none, 0, false)
   @stall.feed = none
   @stall.let_go()

@@ -22,6 +22,12 @@ const longest_tucked_end = 54
 // A strip comes off or goes on only while the last joint is this close to its seat.
 const seat_tolerance = 4.0
 
+// This is long enough to set a bolt down, and for the cloth that was falling from it to pull up.
+const steadying_steps = stage.steps_per_second
+
+// A hand that has gone no further than this has only touched the cloth, and hasn't pulled it.
+const longest_touch = stage.strip_length / 2.0
+
 pub type Stall {
   pub readonly cloth: Cloth =
     Cloth(core: core_of(Bolt(stock.strips_per_bolt), stock.strips_per_bolt, Arrival {})),
@@ -34,6 +40,9 @@ pub type Stall {
 
   // How fast the seller is paying cloth out, or winding it back, if she has a hand on the bolt.
   pub feed: F64? = none,
+
+  // How many more steps she'll go on steadying the bolt for.
+  steadying_left: Int = 0,
   velocities: List<Vector> = [],
   tensions: List<F64> = [],
 
@@ -129,7 +138,20 @@ pub fn Stall.pinch(edit self, joint: Size) {
 
 pub fn Stall.move_hand(edit self, target: Vector) {
   if edit @hand is some(holding) { holding.target = stage.within_reach(target) }
+  if @draws_from_bolt(target) { @steadying_left = 0 }
 }
+
+// This goes by where the hand is asked to go, since the nearest place in reach may be further.
+fn Stall.draws_from_bolt(self, target: Vector) -> Bool {
+  holding = @hand else return false
+  @is_attached()
+    and stock.is_one_length(@cloth.stock.joints, holding.joint, @cloth.points.size - 1)
+    and (target - holding.pinched_at).length() > longest_touch
+}
+
+// A bolt that's let go while it turns can be kept flopping by the weight of its own cloth. So the
+// seller sets it down flat and holds it for a moment, unless that cloth is pulled.
+pub fn Stall.steady_bolt(edit self) { @steadying_left = steadying_steps }
 
 pub fn Stall.let_go(edit self) { @hand = none }
 pub fn Stall.set_finish(edit self, finish: Finish) { @finish = finish }
@@ -251,8 +273,11 @@ fn Stall.is_snagged(self) -> Bool {
 }
 
 fn Stall.drive_bolt(edit self) {
+  if @steadying_left > 0 { @steadying_left -= 1 }
   if @feed is some(feed) {
     @bolt.spin = bolt.spin_for(feed, @wound())
+  } else if @steadying_left > 0 {
+    @bolt.set_down(@wound())
   } else {
     @bolt.feel_weight(@wound())
   }
@@ -265,7 +290,7 @@ fn Stall.begin_motion(self) -> Motion {
     velocities: @velocities,
     woven: @cloth.stock.joints.map(joint => joint is not :hem),
     spin: if is_snagged { 0.0 } else { @bolt.spin },
-    give: if is_snagged or @feed is not none or not @has_bolt() {
+    give: if is_snagged or @feed is not none or @steadying_left > 0 or not @has_bolt() {
       0.0
     } else {
       1.0 / bolt.inertia(@wound())
