@@ -84,3 +84,34 @@ pub fn has_layer_over(joints: [Joint], points: [Point], joint: Size) -> Bool {
 
   false
 }
+
+// A point of the layer is straight over a point of the strip, within the gap.
+spec fn is_over_at(layer: Segment, on_layer: Share, strip: Segment, on_strip: Share) -> Bool {
+  rise = mix(strip.start.y, strip.end.y, on_strip) * whole(on_layer)
+    - mix(layer.start.y, layer.end.y, on_layer) * whole(on_strip)
+  is_share(on_layer)
+    and is_share(on_strip)
+    and mix(layer.start.x, layer.end.x, on_layer) * whole(on_strip)
+      == mix(strip.start.x, strip.end.x, on_strip) * whole(on_layer)
+    and 0 < rise <= widest_gap * whole(on_layer) * whole(on_strip)
+}
+
+spec fn is_nowhere_over(layer: Segment, strip: Segment) -> Bool {
+  every on_layer: Share {
+    every on_strip: Share { not is_over_at(layer, on_layer, strip, on_strip) }
+  }
+}
+
+// No other length of cloth lies over any part of the strip that ends at this joint.
+pub spec fn is_uncovered(joints: [Joint], points: [Point], strip: Size) -> Bool {
+  require 0 < strip < joints.size and points.size == joints.size
+
+  every layer in 1..joints.size {
+    joints[layer] == :hem
+      or stock.is_one_length(joints, layer, strip)
+      or is_nowhere_over(
+        Segment { start: points[layer - 1], end: points[layer] },
+        Segment { start: points[strip - 1], end: points[strip] },
+      )
+  }
+}

@@ -166,6 +166,14 @@ pub fn Stall.attached_strips(self) -> Int {
 
 // Puts the bolt away and fetches another. What's out is cut off, and stays in the pile.
 pub fn Stall.take_bolt(edit self, next: BoltId) {
+  // Changing bolts never takes cloth out from under another length, and moves none that it leaves.
+  claim @cloth.points.size <= old @cloth.points.size
+    and @cloth.points == (old @cloth.points)[..@cloth.points.size]
+  claim every strip in @cloth.points.size..old @cloth.points.size {
+    (old @cloth.stock.joints)[strip] == :hem
+      or cover.is_uncovered(old @cloth.stock.joints, old @cloth.points, strip)
+  }
+
   if next == @chosen { return }
   is_tucked = @attached_strips() <= longest_tucked_end
   @cloth.put_bolt_away()

@@ -205,3 +205,59 @@ test "a pull on the free end turns the bolt, and the end's own weight doesn't" {
   run(edit stall, 2.0)
   expect stall.wound() <= 216 - 60
 }
+
+// Lays out lengths of cloth through these places. The last is the end of the chosen bolt.
+fn laid_through(lengths: [List<Vector>], others_from: BoltId = 1) -> Stall {
+  var stall = Stall()
+  for at, places in lengths {
+    bolt = if at + 1 == lengths.size { stall.chosen } else { others_from }
+    stall.cloth.put_bolt_away()
+    expect stall.cloth.begin(bolt, point_at(places[0]))
+    stall.fit_joints()
+    for place in places[1..] {
+      expect stall.cloth.unwind(point_at(place))
+      stall.fit_joints()
+    }
+  }
+
+  stall
+}
+
+fn level_length(x: F64, y: F64, strips: Int) -> List<Vector> {
+  List.filled_by(strips + 1, at => Vector(x + 10.0 * F64(at), y))
+}
+
+// Changes bolts. The end has to go back whole, or else stay just as it is.
+fn is_wound_back(take stall: Stall) -> Bool {
+  (before, strips) = (copy stall.cloth, stall.attached_strips())
+  stall.take_bolt(2)
+  if stall.cloth.points == before.points { return false }
+  expect stall.cloth.stock.wound[0] == before.stock.wound[0] + strips
+  expect stall.cloth.points == before.points[..before.points.size - strips - 1]
+  true
+}
+
+test "an end is wound back if it has 54 strips or fewer, and no other length just over it" {
+  (end, bolt) = (level_length(400.0, 600.0, 54), each(0, 1))
+  expect is_wound_back(laid_through([end]))
+  expect not is_wound_back(laid_through([level_length(400.0, 600.0, 55)]))
+  for x in [381.0, 655.0, 939.0] {
+    for (y, is_over) in [(605.0, false), (595.0, true), (560.0, true), (559.9, false)] {
+      stall = laid_through([level_length(x, y, 2), end], others_from: bolt)
+      expect is_wound_back(stall) == not is_over
+    }
+  }
+
+  for x in [379.9, 940.1] {
+    expect is_wound_back(laid_through([level_length(x, 595.0, 2), end]))
+  }
+}
+
+test "a length that dips over an end between two of its joints is enough, but its own fold isn't" {
+  lean = each(0.5, 0.0)
+  dip = List.filled_by(4, at => Vector(504.0 + lean * F64(at), 595.0 - 10.0 * F64(at)))
+  expect not is_wound_back(laid_through([dip, level_length(400.0, 600.0, 20)]))
+
+  folded = level_length(400.0, 595.0, 20) + level_length(400.0, 600.0, 20).reversed()
+  expect is_wound_back(laid_through([level_length(400.0, 605.0, 20), folded]))
+}
