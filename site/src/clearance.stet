@@ -34,7 +34,7 @@ pub spec fn y_at(sweep: Sweep, time: Share, along: Share) -> Int {
 
 pub spec fn whole(share: Share) -> Int { share.done + share.left }
 
-spec fn meet_at(a: Sweep, b: Sweep, time: Share, on_a: Share, on_b: Share) -> Bool {
+pub spec fn meet_at(a: Sweep, b: Sweep, time: Share, on_a: Share, on_b: Share) -> Bool {
   is_share(time)
     and is_share(on_a)
     and is_share(on_b)

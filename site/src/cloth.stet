@@ -205,12 +205,32 @@ pub fn Cloth.rewind(edit self, core: Core? = none) -> Bool {
     identical(self, old self)
   }
 
+  claim if core is none {
+    result == (@stock.open is not none and (old @stock.joints).last() != Joint.hem)
+  }
+
   next_root = @points.size - 2
   if next_root < 0 or not @can_root_at(@points[next_root], next_root, core) { return false }
   if not @is_outside(core) or not @stock.rewind() { return false }
   _ = @points.pop()
   @core = core
   true
+}
+
+// Puts the whole of the last length back on a bolt that's out of the way, unless it has been cut.
+pub fn Cloth.rewind_all(edit self) {
+  proved require @core is none
+  claim @core is none and @stock.open == old @stock.open
+  claim @points.size <= old @points.size and @points == (old @points)[..@points.size]
+  claim @stock.joints == (old @stock.joints)[..@points.size]
+  claim every at in @points.size..old @points.size { (old @stock.joints)[at] != :hem }
+  claim if @stock.open is none {
+    identical(self, old self)
+  } else {
+    @stock.joints.last() == Joint.hem
+  }
+
+  while @rewind() {}
 }
 
 pub fn Cloth.cut(edit self) {

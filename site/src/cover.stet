@@ -1,5 +1,6 @@
-// Tells whether another layer lies over a joint, which makes it a buried fold.
-import ./clearance { Point, Segment, Share, is_share, mix, whole }
+// Tells whether another layer lies over a joint, which makes it a buried fold, or over a strip,
+// which keeps it from being wound back when its bolt is put away.
+import ./clearance { Point, Segment, Share, Sweep, is_share, mix, never_meet, stay_clear, whole }
 import ./stage
 import ./stock { Joint }
 
@@ -102,8 +103,52 @@ spec fn is_nowhere_over(layer: Segment, strip: Segment) -> Bool {
   }
 }
 
+// A layer is over a strip if it would meet it in sinking straight down by the gap.
+fn sinks_onto(layer: Segment, strip: Segment) -> Bool {
+  claim result or is_nowhere_over(layer, strip)
+
+  sinking = Sweep {
+    before: layer,
+    after: Segment { start: sunk(layer.start), end: sunk(layer.end) },
+  }
+
+  if sinking.bounds().is_within(0, strip.at_rest().bounds())
+      and not stay_clear(sinking, strip.at_rest()) {
+    return true
+  }
+
+  proof clearance.distant_never_meet(sinking, strip.at_rest())
+  prove every on_layer: Share {
+    every on_strip: Share { not is_over_at(layer, on_layer, strip, on_strip) }
+  } by {
+    sinks_past(sinking, on_layer, strip, on_strip)
+  }
+
+  false
+}
+
+fn sunk(point: Point) -> Point { Point { ..point, y: point.y + widest_gap } }
+
+// A point that was over the strip would meet it, once it had sunk by its own share of the gap.
+proof fn sinks_past(sinking: Sweep, on_layer: Share, strip: Segment, on_strip: Share) {
+  require never_meet(sinking, strip.at_rest())
+  require sinking.after.start.x == sinking.before.start.x
+    and sinking.after.end.x == sinking.before.end.x
+  require sinking.after.start.y == sinking.before.start.y + widest_gap
+    and sinking.after.end.y == sinking.before.end.y + widest_gap
+  claim not is_over_at(sinking.before, on_layer, strip, on_strip)
+
+  layer = sinking.before
+  rise = mix(strip.start.y, strip.end.y, on_strip) * whole(on_layer)
+    - mix(layer.start.y, layer.end.y, on_layer) * whole(on_strip)
+  time = Share { done: rise, left: widest_gap * whole(on_layer) * whole(on_strip) - rise }
+  prove not clearance.meet_at(sinking, strip.at_rest(), time, on_layer, on_strip)
+}
+
 // No other length of cloth lies over any part of the strip that ends at this joint.
 pub spec fn is_uncovered(joints: [Joint], points: [Point], strip: Size) -> Bool {
+  opaque
+
   require 0 < strip < joints.size and points.size == joints.size
 
   every layer in 1..joints.size {
@@ -114,4 +159,18 @@ pub spec fn is_uncovered(joints: [Joint], points: [Point], strip: Size) -> Bool 
         Segment { start: points[strip - 1], end: points[strip] },
       )
   }
+}
+
+pub fn has_other_length_over(joints: [Joint], points: [Point], strip: Size) -> Bool {
+  require 0 < strip < joints.size and points.size == joints.size
+  claim result or is_uncovered(joints, points, strip)
+
+  below = Segment { start: points[strip - 1], end: points[strip] }
+  for at in 1..joints.size {
+    if joints[at] is :hem { continue }
+    layer = Segment { start: points[at - 1], end: points[at] }
+    if sinks_onto(layer, below) and not stock.is_one_length(joints, at, strip) { return true }
+  }
+
+  false
 }

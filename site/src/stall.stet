@@ -16,7 +16,7 @@ import ./weave { Threads }
 
 const solver_rounds = 3
 
-// An end that's no longer than this is wound back when its bolt is put away, and not cut off.
+// An end that's longer than this is always cut off when its bolt is put away, and not wound back.
 const longest_tucked_end = 54
 
 // A strip comes off or goes on only while the last joint is this close to its seat.
@@ -164,7 +164,25 @@ pub fn Stall.attached_strips(self) -> Int {
   if @is_attached() and @free_end() is some(hem) { @cloth.points.size - 1 - hem } else { 0 }
 }
 
-// Puts the bolt away and fetches another. What's out is cut off, and stays in the pile.
+// Whether the chosen bolt's end is short, and has no other length lying over it.
+fn Stall.can_tuck_end(self) -> Bool {
+  claim if result {
+    every strip in @cloth.points.size - @attached_strips()..@cloth.points.size {
+      cover.is_uncovered(@cloth.stock.joints, @cloth.points, strip)
+    }
+  }
+
+  (joints, strips) = (@cloth.stock.joints, @attached_strips())
+  if strips > longest_tucked_end { return false }
+  for strip in joints.size - strips..joints.size {
+    if cover.has_other_length_over(joints, @cloth.points, strip) { return false }
+  }
+
+  true
+}
+
+// Puts the bolt away and fetches another. An end that can't be tucked back is cut off, and stays in
+// the pile.
 pub fn Stall.take_bolt(edit self, next: BoltId) {
   // Changing bolts never takes cloth out from under another length, and moves none that it leaves.
   claim @cloth.points.size <= old @cloth.points.size
@@ -174,13 +192,18 @@ pub fn Stall.take_bolt(edit self, next: BoltId) {
       or cover.is_uncovered(old @cloth.stock.joints, old @cloth.points, strip)
   }
 
-  if next == @chosen { return }
-  is_tucked = @attached_strips() <= longest_tucked_end
-  @cloth.put_bolt_away()
-  if is_tucked {
-    while @cloth.rewind() {}
+  // The end goes back whole, or not at all.
+  claim if next != old @chosen and (old self).can_tuck_end() {
+    @cloth.points.size <= old @cloth.points.size - (old self).attached_strips()
+  } else {
+    @cloth.stock.wound == old @cloth.stock.wound
   }
 
+  if next == @chosen { return }
+  is_tucked = @can_tuck_end()
+  @cloth.put_bolt_away()
+  if is_tucked { @cloth.rewind_all() }
+  prove @cloth.points.size >= old @cloth.points.size - (old self).attached_strips()
   @cloth.cut()
   wound = @cloth.stock.wound
   (@chosen, @bolt) = (next, Bolt(wound[next]))
