@@ -1,6 +1,8 @@
 import test_tabs { BrowserTab, css, open_tab, wait }
 
 import ./helpers { Twins }
+import ./stage
+import ./vector { Vector }
 
 with test_tabs
 
@@ -145,6 +147,39 @@ test "the page fits a phone" {
   // Both canvases are painted again at their new size.
   wait(100ms)
   expect tab.color_at(css(".backdrop"), 300.0, 100.0).a == 255 and is_covered(tab, 300.0, 326.0)
+}
+
+// Where a point of the stage is in the picture's frame, which may crop the canvas.
+fn in_frame(tab: BrowserTab, place: Vector) -> Vector {
+  (frame, canvas) = (tab.bounding_box(css(".scene")), tab.bounding_box(css(".cloth")))
+  Vector(canvas.x - frame.x, canvas.y - frame.y) + place * (canvas.width / 1280.0)
+}
+
+// Whether all of these points of the stage are at least so many pixels inside the frame.
+fn are_in_view(tab: BrowserTab, places: [Vector], margin: F64) -> Bool {
+  (frame, corner, zoom) = (tab.bounding_box(css(".scene")), in_frame(tab, Vector {}), scale(tab))
+  places.map(place => corner + place * zoom).all(seen => {
+    margin <= seen.x <= frame.width - margin and margin <= seen.y <= frame.height - margin
+  })
+}
+
+test "an upright phone shows all the cloth that's been flung, and a finger can take the furthest" {
+  set_time_limit(240s)
+  var twins = Twins()
+  (width, height) = each((390, 800), (320, 640))
+  twins.tab.resize(width, height)
+  twins.fling()
+  twins.fling()
+  (tab, places) = (twins.tab, twins.seller.stall.cloth.points.map(stage.place_of))
+  furthest = places.max_by(place => place.x.to_int_clamped()) else panic("no cloth is out")
+  expect furthest.x > 1000.0 and are_in_view(tab, places, 0.0)
+
+  (touch, lifted) = (in_frame(tab, furthest), in_frame(tab, furthest - Vector(0.0, 300.0)))
+  expect not is_covered(tab, furthest.x, furthest.y - 300.0)
+  tab.finger_down(css(".scene"), touch.x, touch.y)
+  tab.finger_move(css(".scene"), lifted.x, lifted.y)
+  wait(1s)
+  expect tab.count(css(".holding")) == 1 and is_covered(tab, furthest.x + 60.0, furthest.y - 290.0)
 }
 
 fn point(tab: BrowserTab, x: F64, y: F64) {
