@@ -1,5 +1,6 @@
 import test_tabs { BrowserTab, css, open_tab, wait }
 
+import ./bolt { Bolt }
 import ./helpers { Twins }
 import ./stage
 import ./vector { Vector }
@@ -180,6 +181,37 @@ test "an upright phone shows all the cloth that's been flung, and a finger can t
   tab.finger_move(css(".scene"), lifted.x, lifted.y)
   wait(1s)
   expect tab.count(css(".holding")) == 1 and is_covered(tab, furthest.x + 60.0, furthest.y - 290.0)
+}
+
+test "at any width, the bolt in use and anywhere that cloth can lie are in view, and big enough" {
+  set_time_limit(240s)
+  tab = open_tab("/")
+  tab.set_frame_rate(4)
+  var places = List<Vector>()
+  for x in [stage.counter_side, stage.mat_end] {
+    places.extend([Vector(x, stage.ground), Vector(x, stage.counter_top)])
+  }
+
+  for tenths in 0..32 {
+    places.extend(Bolt { flops: 0, tilt: F64(tenths) / 10.0 }.spiral(216))
+  }
+
+  // The layout changes after 576 and 896 pixels.
+  for width in [320, 344, 360, 390, 430, 500, 576, 577, 700, 896, 897, 1280, 1920] {
+    for height in [390, 640, 1000] {
+      tab.resize(width, height)
+      frame = tab.bounding_box(css(".scene"))
+      expect 0.0 <= frame.x and frame.x + frame.width <= F64(width)
+      expect not tab.overflows_horizontally(css("html"))
+
+      // This leaves room for a fingertip, and for the frame's round corners.
+      expect are_in_view(tab, places, 10.0)
+
+      // On a phone, an inch is at least nine tenths of an 80th of the window, less its margins.
+      stage_in_window = if width <= 576 { 800.0 } else { 1280.0 }
+      expect scale(tab) >= 0.9 * F64(min(width, 896) - 20) / stage_in_window
+    }
+  }
 }
 
 fn point(tab: BrowserTab, x: F64, y: F64) {
