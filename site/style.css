@@ -100,11 +100,12 @@ hgroup p { margin: 0; font-size: 0.85rem; color: #cfc6e6 }
   .name small { display: none }
 }
 
-/* A phone that's upright shows just the middle of the stall, so that the cloth is big enough to hold. */
+/* A phone that's upright shows just 880 of the stage's 1280 pixels, so that the cloth is big enough
+   to hold. That's the mat, which runs from 226 to 1040, and a fingertip to spare at each end. */
 @media (max-width: 36rem) {
   .caption { top: 6px; right: 6px; padding: 3px 8px; font-size: 0.72rem }
-  .scene { aspect-ratio: 800 / 680 }
+  .scene { aspect-ratio: 880 / 680 }
   .moves .row, .moves .segmented, .moves button { flex: auto }
   .moves .row button { min-width: 30% }
-  .scene canvas { left: -22%; width: 160% }
+  .scene canvas { left: calc(-100% * 193 / 880); width: calc(100% * 1280 / 880) }
 }
