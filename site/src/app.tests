@@ -369,6 +369,49 @@ test "a fold that's under light layers of washed cotton brings up the gauge" {
   expect gauge(tab).0 == 20 and tab.is_visible("Friction is holding this fold.")
 }
 
+fn note(tab: BrowserTab) -> Text { tab.texts(css(".caption p")).join("") }
+
+// Two flings of washed cotton, with the pointer down on the buried fold that's nearest to a spot
+// at the mat's end. Returns where that fold is.
+fn pinched_at_mat_end() -> (BrowserTab, Vector) {
+  var twins = Twins()
+  twins.wash()
+  twins.fling()
+  twins.fling()
+  (tab, places) = (twins.tab, twins.seller.stall.cloth.points.map(stage.place_of))
+  fold = places.min_by(place => (place - Vector(1030.0, 628.0)).length().to_int_clamped())
+    else panic("no cloth is out")
+  point(tab, fold.x, fold.y)
+  tab.pointer_down()
+  (tab, fold)
+}
+
+test "the note says when something's in the way of a fold, until the fold is lifted out" {
+  set_time_limit(240s)
+  (tab, fold) = pinched_at_mat_end()
+  point(tab, fold.x + 60.0, fold.y)
+  wait(800ms)
+  expect note(tab) == "The pull wins, and the fold gives."
+  wait(700ms)
+  expect note(tab) == "Something's in the way. Try lifting it." and gauge(tab).0 > gauge(tab).1
+
+  point(tab, fold.x - 40.0, fold.y - 10.0)
+  expect test_tabs.becomes_true(500ms, () => note(tab) == "The pull wins, and the fold gives.")
+  point(tab, fold.x - 200.0, fold.y - 200.0)
+  wait(1500ms)
+  expect note(tab) == "Pinch a buried fold by its pale edge, and tug."
+  expect is_covered(tab, fold.x - 140.0, fold.y - 190.0)
+}
+
+test "a fold that friction is holding says so, for as long as it's held" {
+  set_time_limit(240s)
+  (tab, fold) = pinched_at_mat_end()
+  point(tab, fold.x + 2.0, fold.y)
+  wait(100ms)
+  always(() => note(tab) == "Friction is holding this fold.", () => wait(5s))
+  expect 30 < gauge(tab).0 < gauge(tab).1
+}
+
 // How much redder than green the hanging cloth is, on the whole.
 fn redness(tab: BrowserTab) -> Int {
   zoom = scale(tab)
