@@ -17,6 +17,7 @@ pub view Caption() {
 fn advice(stall: Stall) -> Literal {
   if stall.tug() is some(tug) {
     if tug.friction() >= hardest_pull_grams { return "It's too deep to shift. Try higher up." }
+    if stall.is_fold_blocked() { return "Something's in the way. Try lifting it." }
     return if tug.beats_friction() {
       "The pull wins, and the fold gives."
     } else {

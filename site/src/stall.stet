@@ -7,6 +7,7 @@ import ./core { Core }
 import ./cover
 import ./friction { Finish, Tug }
 import ./hand { Hand }
+import ./headway { Headway }
 import ./motion { Motion, Root }
 import ./pressing
 import ./stage { place_of, point_at }
@@ -43,6 +44,9 @@ pub type Stall {
 
   // How many more steps she'll go on steadying the bolt for.
   steadying_left: Int = 0,
+
+  // This starts afresh with each pinch, and whenever the pull isn't beating a fold's friction.
+  headway: Headway = Headway(),
   velocities: List<Vector> = [],
   tensions: List<F64> = [],
 
@@ -110,6 +114,11 @@ pub fn Stall.tug(self) -> Tug? {
   holding.tug(@place(holding.joint), @finish)
 }
 
+fn Stall.is_pull_winning(self) -> Bool { @tug() is some(tug) and tug.beats_friction() }
+
+// Whether something other than friction is stopping the buried fold that's being pulled.
+pub fn Stall.is_fold_blocked(self) -> Bool { @is_pull_winning() and @headway.has_stalled() }
+
 pub fn Stall.has_pile(self) -> Bool { @touching.count(contact => contact.strip is not none) > 40 }
 
 // The buried joint that has the most pressing on it, of those that a hand can easily shift.
@@ -133,7 +142,7 @@ pub fn Stall.pinch(edit self, joint: Size) {
   require joint < @cloth.points.size
   claim @hand is some(held) and held.joint == joint and (held.is_buried or not @is_covered(joint))
 
-  @hand = @hand_on(joint)
+  (@hand, @headway) = (@hand_on(joint), Headway())
 }
 
 pub fn Stall.move_hand(edit self, target: Vector) {
@@ -258,6 +267,11 @@ pub fn Stall.step(edit self) {
   weave.resist_bending(edit moving, @finish)
   @balance(edit moving)
   @carry_out(moving, @arrival.next(is_way_clear))
+  if @hand is some(holding) and @is_pull_winning() {
+    @headway.record(@place(holding.joint))
+  } else {
+    @headway = Headway()
+  }
 }
 
 // Moves a strip between the bolt and the loose cloth, if the bolt has turned far enough.
