@@ -340,7 +340,7 @@ test "after rough handling, the cloth settles with every strip its own length" {
 // These once stretched strips to many yards, and sent them through the mat.
 test "cloth that's jerked into a jam doesn't tear itself apart" {
   set_time_limit(300s)
-  expect_to_settle(handled_roughly(each(4, 82, 118), Move.all))
+  expect_to_settle(handled_roughly(each(4, 82, 118, 169, 353), Move.all))
 }
 
 // These once pushed cloth deep into a turning bolt, and into one that was arriving.
