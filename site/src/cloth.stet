@@ -110,10 +110,11 @@ fn Cloth.move_where_clear(edit self, targets: [Point], core: Core?) -> Bool {
 
     blocked = @obstructed(allowed, core)
     if blocked.is_empty() {
+      // What holds all through the move holds where it ends.
       proof ends_clear(@stock.joints, @points, allowed)
       proof ends_outside(@stock.joints, @points, allowed, @core, core)
 
-      // As with those two, what holds all through the move holds where it ends.
+      // The same goes for the end that's coming off the bolt.
       proof ends_round_root(@stock, @points, allowed, @core, core)
       (@points, @core) = (allowed, core)
       return true

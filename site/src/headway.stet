@@ -14,7 +14,8 @@ pub fn Headway.record(edit self, place: Vector) {
   @places.push_back(place)
 }
 
-// Whether a whole second has gone by, with the pinch never a quarter of an inch from where it began.
+// Whether a whole second has gone by, with the pinch never a quarter of an inch from where it
+// began.
 pub fn Headway.has_stalled(self) -> Bool {
   @places.size > steps_per_second
     and @places.all(place => (place - @places[0]).length() < quarter_inch)

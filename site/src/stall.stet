@@ -47,6 +47,7 @@ pub type Stall {
 
   // This starts afresh with each pinch, and whenever the pull isn't beating a fold's friction.
   headway: Headway = Headway(),
+
   velocities: List<Vector> = [],
   tensions: List<F64> = [],
 
@@ -212,6 +213,8 @@ pub fn Stall.take_bolt(edit self, next: BoltId) {
   is_tucked = @can_tuck_end()
   @cloth.put_bolt_away()
   if is_tucked { @cloth.rewind_all() }
+
+  // Only the strips that were checked for cover have gone.
   prove @cloth.points.size >= old @cloth.points.size - (old self).attached_strips()
   @cloth.cut()
   wound = @cloth.stock.wound

@@ -26,6 +26,12 @@ pub spec fn strips_from(joints: [Joint], bolt: Int) -> Int {
 
 // Whether cloth runs unbroken from one joint to another.
 pub fn is_one_length(joints: [Joint], a: Size, b: Size) -> Bool {
+  // The claims about cover rely on this to tell one length from another.
+  claim result
+    == (a < joints.size
+      and b < joints.size
+      and every at in 0..joints.size { joints[at] != :hem or (a < at) == (b < at) })
+
   max(a, b) < joints.size and not joints[min(a, b) + 1..=max(a, b)].has(:hem)
 }
 
