@@ -16,7 +16,7 @@ main {
   display: grid;
   grid-template-columns: 1fr auto;
   gap: 10px;
-  width: min(100%, max(62rem, (100dvh - 14.5rem) * 1280 / 680));
+  width: min(100%, max(62rem, (100dvh - 18.5rem) * 1280 / 680));
   margin: 0 auto;
   padding: 10px 16px;
   background: none;
@@ -62,8 +62,15 @@ hgroup p { margin: 0; font-size: 0.85rem; color: #cfc6e6 }
 .caption p { margin: 0 }
 .force { display: grid; grid-template-columns: 7.5rem 9rem; align-items: center; font-variant-numeric: tabular-nums }
 
+.till { display: flex; flex-wrap: wrap; align-items: center; justify-content: space-between; gap: 6px 16px }
+.till .row { --gap: 8px }
+.figures { display: flex; gap: 4px 18px; margin: 0; font-variant-numeric: tabular-nums; white-space: nowrap }
+.figures div { display: grid; line-height: 1.2 }
+.figures dt { font-size: 0.75rem; color: #cfc6e6 }
+.figures dd { margin: 0; font-weight: 600 }
+
 .moves { display: flex; flex-wrap: wrap; justify-content: space-between; gap: 8px; --gap: 8px }
-.moves .row button { border-color: #ffffff2e; background: #ffffff12; color: var(--cream) }
+:is(.till, .moves) .row button { border-color: #ffffff2e; background: #ffffff12; color: var(--cream) }
 .moves .row button.primary { background: var(--marigold); color: var(--indigo) }
 .moves .segmented { background: #ffffff12 }
 .moves :is(.row, .segmented) button[aria-pressed="true"] { background: var(--cream); color: var(--indigo) }

@@ -2,6 +2,7 @@ import widgets/toasts
 
 import ./controls { Bolts, Moves, Settings }
 import ./scene { Scene }
+import ./till { Till }
 
 view Page() {
   <main class="dark">
@@ -10,6 +11,7 @@ view Page() {
       <p>"Grand Marché, Lomé. Each bolt is six yards, in 216 strips."</p>
     </hgroup>
     <Scene/>
+    <Till/>
     <Moves/>
     <Bolts/>
     <Settings/>

@@ -59,6 +59,25 @@ pub fn Twins.fling(edit self) {
   @settle()
 }
 
+// Presses Lower, and goes on a frame at a time until just so many strips are attached.
+pub fn Twins.lower_to(edit self, strips: Int) {
+  @keep_in_step()
+  @press("Lower", :lower)
+  while @seller.stall.attached_strips() < strips {
+    for _ in 0..12 { @seller.step() }
+    wait(25ms)
+  }
+
+  expect @seller.stall.attached_strips() == strips
+}
+
+pub fn Twins.cut(edit self) {
+  @tab.click("Cut")
+  @seller.cut()
+  @tab.set_frame_rate(30)
+  @settle()
+}
+
 pub fn Twins.take_bolt(edit self, bolt: BoltId) {
   @tab.click(css(".bolt:nth-child({bolt + 1})"))
   @seller.take_bolt(bolt)

@@ -43,6 +43,7 @@ pub fn toggle(move: Move) {
   if @trader.move == move { @trader.stop() } else { @trader.start(move) }
 }
 
+pub fn cut() { @trader.cut() }
 pub fn take_bolt(bolt: BoltId) { @trader.take_bolt(bolt) }
 pub fn set_finish(finish: Finish) { @trader.set_finish(finish) }
 pub fn set_seed(chosen: Seed) { @seed = chosen }

@@ -57,6 +57,15 @@ pub fn Seller.take_bolt(edit self, bolt: BoltId) {
   @start(:present)
 }
 
+pub fn Seller.can_cut(self) -> Bool { @stall.attached_strips() > 0 }
+
+pub fn Seller.cut(edit self) {
+  if not @can_cut() { return }
+  @stop()
+  @stall.cut()
+  @start(:present)
+}
+
 pub fn Seller.set_finish(edit self, finish: Finish) {
   @stall.set_finish(finish)
   @is_at_rest = false

@@ -455,3 +455,57 @@ test "a bolt that she's stopped from laying out still ends up with an end to hol
   play(edit seller, 3.0)
   expect seller.stall.attached_strips() > 15
 }
+
+// Cuts, and checks that the length comes down on the mat, and that the bolt is laid out again.
+fn expect_clean_cut(take seller: Seller) {
+  before = copy seller.stall.cloth
+  expect seller.can_cut()
+  seller.cut()
+  expect seller.stall.cloth.points == before.points
+  expect seller.stall.cloth.stock.joints == before.stock.joints
+  expect not seller.can_cut() and not seller.can_make(:wind_back) and seller.stall.hand is none
+  watch(edit seller, 5.0)
+  expect before.points.size.all_below(at => seller.stall.place(at).y > stage.ground - 150.0)
+  expect seller.move is none
+  expect 13 <= seller.stall.attached_strips() <= 54 or seller.stall.wound() == 0
+
+  // The print carries on from where it was cut, and the cut cloth stays off the bolt.
+  (bolt, joints) = (seller.stall.chosen, seller.stall.cloth.stock.joints)
+  number = 216 - before.stock.wound[bolt]
+  expect joints[..before.points.size] == before.stock.joints
+  expect number == 216 or joints[before.points.size + 1] == :after(stock.Strip { bolt, number })
+}
+
+test "a length that's cut drops to the mat, however short, and she lays the bolt out again" {
+  set_time_limit(240s)
+  var seller = fresh(each(Finish.stiff, Finish.washed))
+  lower_until(edit seller, each(1, 2, 5, 12, 36, 77, 150, 216))
+  expect_clean_cut(seller)
+}
+
+test "a cut stops any move, and clears cloth that's been whipped over the bolt" {
+  set_time_limit(240s)
+  var seller = after_move(:fling, 0.3)
+  seller.start(each(Move.fling, Move.snap, Move.wind_back))
+  play(edit seller, each(0.2, 0.5, 1.2))
+  expect_clean_cut(seller)
+}
+
+test "there's nothing to cut until a strip is attached, and trying stops no move" {
+  var seller = Seller()
+  for _ in 0..2 {
+    expect seller.stall.attached_strips() == 0 and not seller.can_cut()
+    before = copy seller
+    seller.cut()
+    expect seller.stall.cloth == before.stall.cloth and seller.stall.has_bolt()
+    seller.step()
+  }
+}
+
+test "another bolt can be taken while she's still sweeping a cut length off" {
+  var seller = ready()
+  seller.cut()
+  seller.take_bolt(1)
+  watch(edit seller, 4.0)
+  expect seller.stall.cloth.stock.unwound(0) == 36 and seller.stall.attached_strips() == 36
+}

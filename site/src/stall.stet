@@ -45,6 +45,9 @@ pub type Stall {
   // How many more steps she'll go on steadying the bolt for.
   steadying_left: Int = 0,
 
+  // Whether she has cut the end off, and is still sweeping it from the bolt and the counter.
+  is_sweeping: Bool = false,
+
   // This starts afresh with each pinch, and whenever the pull isn't beating a fold's friction.
   headway: Headway = Headway(),
 
@@ -218,9 +221,21 @@ pub fn Stall.take_bolt(edit self, next: BoltId) {
   prove @cloth.points.size >= old @cloth.points.size - (old self).attached_strips()
   @cloth.cut()
   wound = @cloth.stock.wound
-  (@chosen, @bolt) = (next, Bolt(wound[next]))
+  (@chosen, @bolt, @is_sweeping) = (next, Bolt(wound[next]), false)
   @arrival = Arrival { progress: 0.0, stack_height: stack_height(wound, next) }
   @fit_joints()
+}
+
+// Parts the attached end from its bolt. No new end is begun until that one is off the counter.
+pub fn Stall.cut(edit self) {
+  // Every strip stays where it is, and none of them can go back.
+  claim not @is_attached() and @cloth.stock.wound == old @cloth.stock.wound
+  claim if (old self).attached_strips() > 0 { @cloth.points == old @cloth.points }
+
+  @cloth.cut()
+  @fit_joints()
+  @steady_bolt()
+  @is_sweeping = true
 }
 
 fn stack_height(counts: [StripCount], chosen: BoltId) -> F64 {
@@ -244,12 +259,19 @@ fn Stall.clear_counter(self, edit moving: Motion) -> Bool {
 
     moving.velocities[at].x += 2.0 * stage.gravity
     if behind < place.x < stage.counter_lip { is_clear = false }
+
+    // What she has cut off may be behind the bolt, and has to be lifted over it.
+    if @is_sweeping and place.x < stage.counter_lip {
+      moving.velocities[at].y -= 2.0 * stage.gravity
+      is_clear = false
+    }
   }
 
   is_clear
 }
 
-pub fn Stall.has_bolt(self) -> Bool { @arrival.is_over() }
+// Whether the chosen bolt is at the lip, and ready to be turned.
+pub fn Stall.has_bolt(self) -> Bool { @arrival.is_over() and not @is_sweeping }
 
 pub fn Stall.step(edit self) {
   // The gauge stays up for as long as a layer is over the pinch.
@@ -266,6 +288,7 @@ pub fn Stall.step(edit self) {
   var moving = @begin_motion()
   @pull_by_hand(edit moving, is_covered)
   is_way_clear = @clear_counter(edit moving)
+  if is_way_clear { @is_sweeping = false }
   weave.fall_through_air(edit moving)
   weave.resist_bending(edit moving, @finish)
   @balance(edit moving)
