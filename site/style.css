@@ -15,8 +15,8 @@ html, body { background: var(--indigo) }
 main {
   display: grid;
   grid-template-columns: 1fr auto;
-  gap: 10px;
-  width: min(100%, max(62rem, (100dvh - 18.5rem) * 1280 / 680));
+  gap: 8px 10px;
+  width: min(100%, max(62rem, (100dvh - 14.5rem) * 1280 / 680));
   margin: 0 auto;
   padding: 10px 16px;
   background: none;
