@@ -2,7 +2,7 @@
 // which is what lets the print be seen.
 import ./stage
 import ./stall { Stall }
-import ./stock { BoltId, Joint, Strip, strips_per_bolt }
+import ./stock { BoltId, Joint, Strip, strips_per_bolt, strips_per_yard }
 import ./vector { Vector }
 
 // From the near selvedge to the far one.
@@ -31,6 +31,20 @@ pub fn loose_panels(stall: Stall) -> List<Panel> {
   }
 
   panels
+}
+
+// Where the pale edge is marked: at every yard from the free end of each length.
+pub fn yard_marks(stall: Stall) -> List<Vector> {
+  var marks = List<Vector>(), hem = 0
+  for at, place in eased_places(stall) {
+    if stall.cloth.stock.joints[at] is :hem {
+      hem = at
+    } else if (at - hem) % strips_per_yard == 0 {
+      marks.push(place)
+    }
+  }
+
+  marks
 }
 
 // The strips of a bolt's outer turn that face the viewer.

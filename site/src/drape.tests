@@ -14,3 +14,34 @@ test "the print runs on unbroken from the loose cloth onto the bolt" {
     expect panel.start == spiral[shown.wound() - (panel.strip.number - out)]
   }
 }
+
+// The joints that have a mark on them.
+fn marked_joints(shown: Stall) -> List<Int> {
+  joints = List.filled_by(shown.cloth.points.size, at => at)
+  yard_marks(shown).map(mark => {
+    joints.min_by(at => ((shown.place(at) - mark).length() * 100.0).to_int_clamped()) else -1
+  })
+}
+
+fn pay_out(edit shown: Stall, strips: Int) {
+  while shown.attached_strips() < strips {
+    shown.feed = if shown.has_bolt() { 0.6 } else { none }
+    shown.step()
+  }
+
+  shown.feed = none
+}
+
+test "each length is marked at every yard from its own free end, whether or not it's been cut" {
+  var shown = Stall()
+  for (strips, yards) in [(35, 0), (36, 1), (71, 1), (77, 2)] {
+    pay_out(edit shown, strips)
+    expect marked_joints(shown) == [36, 72][..yards]
+  }
+
+  shown.cut()
+  pay_out(edit shown, 35)
+  expect marked_joints(shown) == [36, 72]
+  pay_out(edit shown, 40)
+  expect marked_joints(shown) == [36, 72, 78 + 36]
+}

@@ -43,8 +43,17 @@ pub fn Picture.paint(self, stall: Stall, hand_offset: Vector) {
     cloth.paint_selvedge(@pen, loose.filter(panel => panel.strip.bolt == bolt))
   }
 
+  for mark in drape.yard_marks(stall) { @paint_yard_mark(mark) }
   if stall.hand is some(hand) {
     @paint_pinch(stall.place(hand.joint) + hand_offset, hand.place + hand_offset)
+  }
+}
+
+// No dye is pure white, so this shows on any print.
+fn Picture.paint_yard_mark(self, place: Vector) {
+  for (color, reach) in [("#191538", 9.0), ("#ffffff", 6.0)] {
+    (across, down) = (Vector(reach, 0.0), Vector(0.0, reach))
+    brush.polygon(@pen, [place - across, place - down, place + across, place + down], color)
   }
 }
 

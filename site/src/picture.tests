@@ -199,3 +199,17 @@ test "as cloth whips round a turning bolt, each pixel shows whichever is nearer"
 
   expect hiding_cloth >= 30
 }
+
+test "with 77 strips out, the pale edge has a mark at one yard and at two, and no others" {
+  set_time_limit(240s)
+  var twins = Twins()
+  twins.lower_to(77)
+  (tab, shown) = (twins.tab, twins.seller.stall)
+  zoom = tab.bounding_box(css(".cloth")).width / 1280.0
+  marked = List.filled_by(78, at => at).filter(at => {
+    color = tab.color_at(css(".cloth"), shown.place(at).x * zoom, shown.place(at).y * zoom)
+    (color.r, color.g, color.b) == (255, 255, 255)
+  })
+
+  expect marked == [36, 72]
+}
