@@ -1,4 +1,5 @@
-// The stall's count of its cloth: how many strips are still on each bolt, and which have come off.
+// The stall's count of its cloth: how many strips are still on each bolt, which have come off, and
+// which of those have been sold.
 
 pub const bolt_count = 4
 pub const strips_per_yard = 36
@@ -35,28 +36,68 @@ pub fn is_one_length(joints: [Joint], a: Size, b: Size) -> Bool {
   max(a, b) < joints.size and not joints[min(a, b) + 1..=max(a, b)].has(:hem)
 }
 
+// A length of cloth, whose strips end at the joints that follow its hem.
+pub data Length { hem: Size, strips: Size, bolt: BoltId }
+
+// Where the next length begins, if there is one.
+pub fn Length.end(self) -> Int { @hem + @strips + 1 }
+
 pub type Stock {
   pub readonly wound: [StripCount; bolt_count] = [strips_per_bolt; bolt_count],
   pub readonly joints: List<Joint> = [],
 
+  // The lengths that buyers have taken away.
+  pub readonly sold: List<Joint> = [],
+
   // The bolt that the last length of cloth is still part of.
   pub readonly open: BoltId? = none,
 }
-  // Wound and unwound cloth always add up to the whole bolt.
-  claim every bolt in 0..bolt_count { @wound[bolt] + strips_from(@joints, bolt) == strips_per_bolt }
-  // The pattern is in order: a bolt's strips are numbered 0, 1, 2 and so on, even across a cut.
-  claim every at in 0..@joints.size {
-    if @joints[at] is :after(strip) { strip.number == strips_from(@joints[..at], strip.bolt) }
+  // Wound, unwound and sold cloth always add up to the whole bolt.
+  claim every bolt in 0..bolt_count {
+    @wound[bolt] + strips_from(@joints, bolt) + strips_from(@sold, bolt) == strips_per_bolt
   }
-  // A length of cloth begins with a hem, and is all of one print.
-  claim every at in 0..@joints.size {
-    if @joints[at] is :after(strip) { at > 0 and leads_to(@joints[at - 1], strip.bolt) }
+  // None is lost or sold twice: each strip that has come off is out or sold, just once.
+  claim every strip: Strip {
+    copies(@joints, strip) + copies(@sold, strip)
+      == if strip.number < strips_per_bolt - @wound[strip.bolt] { 1 } else { 0 }
   }
+  // The pattern is in order: a bolt's strips come by their numbers, even across a cut or a sale.
+  claim every later in 0..@joints.size {
+    every earlier in 0..later { are_in_order(@joints[earlier], @joints[later]) }
+  }
+  // A length of cloth begins with a hem, and is an unbroken run of one print.
+  claim every at in 0..@joints.size {
+    if @joints[at] is :after(strip) {
+      at > 0 and leads_to(@joints[at - 1], strip.bolt, strip.number)
+    }
+  }
+  // That print runs on unbroken onto the open bolt.
   claim if @open is some(bolt) {
-    @joints.size > 0 and leads_to(@joints[@joints.size - 1], bolt)
+    @joints.size > 0 and leads_to(@joints[@joints.size - 1], bolt, strips_per_bolt - @wound[bolt])
   }
+  claim every method except [sell] { @sold == old @sold }
 
-spec fn leads_to(joint: Joint, bolt: Int) -> Bool { joint == :hem or is_from(joint, bolt) }
+spec fn copies(joints: [Joint], strip: Strip) -> Int {
+  joints.count(joint => joint == :after(strip))
+}
+
+spec fn are_in_order(earlier: Joint, later: Joint) -> Bool {
+  if earlier is :after(a) and later is :after(b) { a.bolt != b.bolt or a.number < b.number }
+}
+
+spec fn leads_to(joint: Joint, bolt: Int, number: Int) -> Bool {
+  if joint is :after(strip) { strip.bolt == bolt and strip.number + 1 == number }
+}
+
+// Whether this is the whole of one length, all of one print, and no longer part of its bolt.
+pub spec fn is_cut_length(count: Stock, length: Length) -> Bool {
+  end = length.hem + length.strips + 1
+  length.strips > 0
+    and end <= count.joints.size
+    and count.joints[length.hem] == :hem
+    and (every at in length.hem + 1..end { is_from(count.joints[at], length.bolt) })
+    and if end == count.joints.size { count.open is none } else { count.joints[end] == :hem }
+}
 
 pub fn Stock.new() -> Stock { Stock {} }
 
@@ -113,9 +154,61 @@ pub fn Stock.cut(edit self) {
   @open = none
 }
 
-// This counts the cloth that's out, so the page's two figures come from two places.
+// The cut length that begins at this joint, if one does.
+fn Stock.cut_length_at(self, hem: Size) -> Length? {
+  require hem < @joints.size
+  claim if result is some(length) { length.hem == hem and is_cut_length(self, length) }
+  claim every length: Length {
+    if length.hem == hem and is_cut_length(self, length) { result == length }
+  }
+
+  if @joints[hem] is not :hem { return none }
+  some(:after(first)) = @joints.get(hem + 1) else return none
+  var end = hem + 1
+  while end < @joints.size and @joints[end] is not :hem { end += 1 }
+  if end == @joints.size and @open is not none { return none }
+  Length { hem, strips: end - hem - 1, bolt: first.bolt }
+}
+
+// The lengths that have been cut off or have slipped off their boards, earliest first.
+pub fn Stock.cut_lengths(self) -> List<Length> {
+  claim every length in result { is_cut_length(self, length) }
+  claim every length: Length {
+    if is_cut_length(self, length) { result.has(length) }
+  }
+
+  var found = List<Length>()
+  for hem in 0..@joints.size {
+    invariant every length: Length {
+      if length.hem < hem and is_cut_length(self, length) { found.has(length) }
+    }
+
+    if @cut_length_at(hem) is some(length) { found.push(length) }
+  }
+
+  found
+}
+
+// Hands over a cut length, whole.
+pub fn Stock.sell(edit self, length: Length) {
+  proved require is_cut_length(self, length)
+  claim @wound == old @wound and @open == old @open
+  claim @joints == (old @joints)[..length.hem] + (old @joints)[length.end()..]
+  claim @sold == old @sold + (old @joints)[length.hem..length.end()]
+
+  @sold.extend(@joints[length.hem..length.end()])
+  @joints.remove_range(length.hem, length.end())
+}
+
+// These count the strips themselves, so the page's three figures come from three places.
 pub fn Stock.unwound(self, bolt: BoltId) -> Int {
-  claim result + @wound[bolt] == strips_per_bolt
+  claim result + @wound[bolt] + @sold_from(bolt) == strips_per_bolt
 
   @joints.count(joint => joint is :after(strip) and strip.bolt == bolt)
+}
+
+pub fn Stock.sold_from(self, bolt: BoltId) -> Int {
+  claim result == strips_from(@sold, bolt)
+
+  @sold.count(joint => joint is :after(strip) and strip.bolt == bolt)
 }
