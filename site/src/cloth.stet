@@ -7,7 +7,7 @@ import ./crossings {
   passes_round_root, strip_sweep, tie_sweep, trespassers,
 }
 import ./friction { Tug }
-import ./stock { BoltId, Joint, Stock }
+import ./stock { BoltId, Joint, Length, Stock, is_cut_length }
 
 // Holding one joint back may put it in another's way. After this many rounds, nothing moves.
 const most_rounds = 24
@@ -239,6 +239,16 @@ pub fn Cloth.cut(edit self) {
 
   @stock.cut()
   @points.truncate(@stock.joints.size)
+}
+
+// Takes a cut length away. All the other cloth stays where it is.
+pub fn Cloth.sell(edit self, length: Length) {
+  proved require is_cut_length(@stock, length)
+  claim @points == (old @points)[..length.hem] + (old @points)[length.end()..]
+  claim @core == old @core and stock.has_sold(old @stock, @stock, length)
+
+  @stock.sell(length)
+  @points.remove_range(length.hem, length.end())
 }
 
 // A bolt that has gone back to the stack is out of the cloth's way.

@@ -4,6 +4,7 @@ import ./clearance { Segment, Sweep }
 import ./motion { Motion }
 import ./neighbors
 import ./stage { Clearing, Solid, cloth_thickness, point_at }
+import ./stock { Length }
 import ./vector { Vector }
 
 // The share of an overlap that's pushed out in one step, and the most that this may come to.
@@ -30,6 +31,19 @@ pub data Contact {
   // The force across the contact, and the friction along it.
   push: F64 = 0.0,
   rub: F64 = 0.0,
+}
+
+// The same contact with the same forces, once a length has been taken away, unless it touched that.
+pub fn Contact.without(self, gone: Length) -> Contact? {
+  joint = try gone.renumbered(@joint)
+  strip = @strip else {
+    rank = @key.1 - 2 * @joint
+    return Contact { ..self, key: (u32(joint), u32(2 * joint + rank)), joint: u32(joint) }
+  }
+
+  other = try gone.renumbered(strip)
+  key = (u32(max(joint, other)), u32(2 * min(joint, other) + @key.1 % 2))
+  Contact { ..self, key, joint: u32(joint), strip: u32(other) }
 }
 
 // The contacts come in the order of their keys.

@@ -1,8 +1,8 @@
 // Tells whether another layer lies over a joint, which makes it a buried fold, or over a strip,
-// which keeps it from being wound back when its bolt is put away.
+// which keeps it from being sold, or wound back when its bolt is put away.
 import ./clearance { Point, Segment, Share, Sweep, is_share, mix, never_meet, stay_clear, whole }
 import ./stage
-import ./stock { Joint }
+import ./stock { Joint, Length }
 
 // A layer that's further up than four inches is hanging over the pile, and not lying in it.
 const widest_gap = 4 * stage.points_per_inch
@@ -170,6 +170,24 @@ pub fn has_other_length_over(joints: [Joint], points: [Point], strip: Size) -> B
     if joints[at] is :hem { continue }
     layer = Segment { start: points[at - 1], end: points[at] }
     if sinks_onto(layer, below) and not stock.is_one_length(joints, at, strip) { return true }
+  }
+
+  false
+}
+
+// No other length of cloth lies over any part of this one.
+pub spec fn lies_free(joints: [Joint], points: [Point], length: Length) -> Bool {
+  require length.hem + length.strips < joints.size and points.size == joints.size
+
+  every strip in length.hem + 1..=length.hem + length.strips { is_uncovered(joints, points, strip) }
+}
+
+pub fn is_under_another(joints: [Joint], points: [Point], length: Length) -> Bool {
+  require length.end() <= joints.size and points.size == joints.size
+  claim result or lies_free(joints, points, length)
+
+  for strip in length.hem + 1..length.end() {
+    if has_other_length_over(joints, points, strip) { return true }
   }
 
   false

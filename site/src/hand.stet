@@ -3,7 +3,7 @@ import ./contacts { Contact }
 import ./friction { Finish, Grams, Tug }
 import ./motion { Motion }
 import ./stage { gravity }
-import ./stock { Joint }
+import ./stock { Joint, Length }
 import ./vector { Vector }
 
 const pull_per_pixel = 5.0 * gravity
@@ -56,6 +56,9 @@ pub fn Hand.new(
     is_buried: is_covered or is_weighed_down,
   }
 }
+
+// The same hold on the same cloth, once a length has been taken away, unless it was on that length.
+pub fn Hand.without(self, gone: Length) -> Hand? { Hand { ..self, joint: try gone.renumbered(@joint) } }
 
 fn is_in_fold(joint: Size, pinch: Size, joints: [Joint], reach: Int) -> Bool {
   (joint - pinch).abs() <= reach and stock.is_one_length(joints, joint, pinch)

@@ -3,10 +3,11 @@
 import math { pi, tau }
 
 import ./bolt { steady_feed }
+import ./cover
 import ./friction { Finish }
 import ./stage { steps_per_second }
 import ./stall { Stall }
-import ./stock { BoltId }
+import ./stock { BoltId, Length }
 import ./vector { Vector }
 
 pub type Move = present | fling | snap | lower | wind_back | tug
@@ -66,8 +67,24 @@ pub fn Seller.cut(edit self) {
   @start(:present)
 }
 
+// Her move goes on through a sale, unless she had hold of the length that's gone.
+pub fn Seller.sell(edit self, length: Length) {
+  proved require stock.is_cut_length(@stall.cloth.stock, length)
+  proved require cover.lies_free(@stall.cloth.stock.joints, @stall.cloth.points, length)
+  claim stock.has_sold(old @stall.cloth.stock, @stall.cloth.stock, length)
+
+  had_hold = @stall.hand is not none
+  @stall.sell(length)
+  if had_hold and @stall.hand is none { @stop() }
+  @wake()
+}
+
 pub fn Seller.set_finish(edit self, finish: Finish) {
   @stall.set_finish(finish)
+  @wake()
+}
+
+fn Seller.wake(edit self) {
   @is_at_rest = false
   @last_seen.clear()
 }

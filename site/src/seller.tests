@@ -509,3 +509,30 @@ test "another bolt can be taken while she's still sweeping a cut length off" {
   watch(edit seller, 4.0)
   expect seller.stall.cloth.stock.unwound(0) == 36 and seller.stall.attached_strips() == 36
 }
+
+fn sell_first_length(edit seller: Seller) {
+  (cloth, length) = (seller.stall.cloth, seller.stall.cloth.stock.cut_lengths()[0])
+  if cover.is_under_another(cloth.stock.joints, cloth.points, length) { panic("it's covered") }
+  seller.sell(length)
+}
+
+test "her move goes on through a sale, unless it's the cloth in her hand that's sold" {
+  set_time_limit(120s)
+  var seller = after_move(:lower, 1.0)
+  seller.cut()
+  play(edit seller, 3.0)
+  move = each(Move.lower, Move.snap)
+  seller.start(move)
+  play(edit seller, 0.05)
+  sell_first_length(edit seller)
+  expect seller.move == move and (move == :lower or seller.stall.hand?.joint == 0)
+  watch(edit seller, 1.0)
+  expect seller.stall.attached_strips() > 54
+
+  seller = after_move(:lower, 10.0)
+  seller.start(each(Move.tug, Move.snap))
+  play(edit seller, 0.1)
+  expect seller.stall.hand is not none
+  sell_first_length(edit seller)
+  expect seller.move is none and seller.stall.hand is none
+}

@@ -11,7 +11,7 @@ import ./headway { Headway }
 import ./motion { Motion, Root }
 import ./pressing
 import ./stage { place_of, point_at }
-import ./stock { BoltId, StripCount }
+import ./stock { BoltId, Length, StripCount, is_cut_length }
 import ./vector { Vector }
 import ./weave { Threads }
 
@@ -66,7 +66,8 @@ pub type Stall {
     @arrival.progress == 0.0
   }
   // Whatever is done, a buried fold slides only when the hand's pull beats the friction on it.
-  claim every pub method {
+  // A sale renumbers the joints, so it has claims of its own, that nothing slides at all.
+  claim every pub method except [sell] {
     if old @hand is some(held) and has_slid(old @cloth, @cloth, held.joint) {
       @hand is some(holding)
         and holding.joint == held.joint
@@ -236,6 +237,35 @@ pub fn Stall.cut(edit self) {
   @fit_joints()
   @steady_bolt()
   @is_sweeping = true
+}
+
+// Hands over a cut length. The rest of the pile keeps its place, its speed and the forces on it, so
+// a fold that's being held has no moment without friction.
+pub fn Stall.sell(edit self, length: Length) {
+  // Selling never takes cloth from under another length.
+  proved require is_cut_length(@cloth.stock, length)
+  proved require cover.lies_free(@cloth.stock.joints, @cloth.points, length)
+  claim stock.has_sold(old @cloth.stock, @cloth.stock, length)
+
+  // It moves none of the cloth that it leaves.
+  claim @cloth.points == (old @cloth.points)[..length.hem] + (old @cloth.points)[length.end()..]
+
+  // A hand that was on it lets go, and any other has the same hold on the same joint.
+  claim if old @hand is some(held) and not (length.hem <= held.joint < length.end()) {
+    @hand is some(holding)
+      and holding.joint
+        == held.joint - (if held.joint < length.hem { 0 } else { length.strips + 1 })
+      and holding.is_buried == held.is_buried
+      and holding.load_grams() == held.load_grams()
+  } else {
+    @hand is none
+  }
+
+  @cloth.sell(length)
+  @velocities.remove_range(length.hem, length.end())
+  @tensions.remove_range(length.hem, length.end())
+  @touching = @touching.filter_map(contact => contact.without(length))
+  @hand = @hand?.without(length)
 }
 
 fn stack_height(counts: [StripCount], chosen: BoltId) -> F64 {

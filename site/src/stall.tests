@@ -261,3 +261,53 @@ test "a length that dips over an end between two of its joints is enough, but it
   folded = level_length(400.0, 595.0, 20) + level_length(400.0, 600.0, 20).reversed()
   expect is_wound_back(laid_through([level_length(400.0, 605.0, 20), folded]))
 }
+
+// Sells one of the cut lengths, counted from the earliest, if there's nothing over it.
+fn try_to_sell(edit stall: Stall, number: Size) -> Bool {
+  length = stall.cloth.stock.cut_lengths()[number]
+  if cover.is_under_another(stall.cloth.stock.joints, stall.cloth.points, length) { return false }
+  stall.sell(length)
+  true
+}
+
+test "a stack is sold from the top down, and a hand lets go only of the length that's sold" {
+  var stall = stacked(:stiff)
+  expect not try_to_sell(edit stall, 0) and not try_to_sell(edit stall, 1)
+  (pile, joint) = (copy stall.cloth.points, each(0, 121, 122, 182))
+  stall.pinch(joint)
+  expect try_to_sell(edit stall, 2)
+  expect stall.cloth.points == pile[..122] + pile[183..]
+  expect (stall.hand is none) == (joint >= 122)
+  expect try_to_sell(edit stall, 1) and try_to_sell(edit stall, 0)
+  expect stall.cloth.points == pile[183..] and stall.hand is none
+  run(edit stall, 0.5)
+}
+
+test "a sale of other cloth makes no difference to a buried fold that's being pulled" {
+  set_time_limit(120s)
+  (finish, pixels) = each((Finish.stiff, 5.0), (Finish.washed, 1.5), (Finish.stiff, 30.0))
+  var stall = laid_through([
+    level_length(900.0, 633.5, 10),
+    level_length(400.0, 633.5, 40),
+    level_length(400.0, 628.5, 40),
+  ])
+  stall.cloth.cut()
+  stall.arrival = Arrival { progress: 0.0 }
+  stall.set_finish(finish)
+  run(edit stall, 1.0)
+  (joint, start) = (11 + 20, stall.place(11 + 20))
+  stall.pinch(joint)
+  stall.move_hand(start + Vector(pixels, 0.0))
+  run(edit stall, 0.02)
+
+  var unsold = copy stall
+  expect try_to_sell(edit stall, 0)
+  for _ in 0..240 {
+    expect stall.cloth.points == unsold.cloth.points[11..]
+    expect stall.tug() == Tug { ..(unsold.tug() else panic("it isn't buried")), joint: 20 }
+    stall.step()
+    unsold.step()
+  }
+
+  expect (stall.place(20) == start) == (pixels < 30.0)
+}

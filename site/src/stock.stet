@@ -42,6 +42,11 @@ pub data Length { hem: Size, strips: Size, bolt: BoltId }
 // Where the next length begins, if there is one.
 pub fn Length.end(self) -> Int { @hem + @strips + 1 }
 
+// Where a joint is in the chain once this length has been taken out, unless it went with it.
+pub fn Length.renumbered(self, joint: Size) -> Size? {
+  if joint < @hem { joint } else if joint < @end() { none } else { joint - @strips - 1 }
+}
+
 pub type Stock {
   pub readonly wound: [StripCount; bolt_count] = [strips_per_bolt; bolt_count],
   pub readonly joints: List<Joint> = [],
@@ -189,12 +194,19 @@ pub fn Stock.cut_lengths(self) -> List<Length> {
   found
 }
 
-// Hands over a cut length, whole.
+// Whether a cut length has gone to a buyer, whole, and nothing else has changed.
+pub spec fn has_sold(before: Stock, after: Stock, length: Length) -> Bool {
+  end = length.hem + length.strips + 1
+  is_cut_length(before, length)
+    and after.joints == before.joints[..length.hem] + before.joints[end..]
+    and after.sold == before.sold + before.joints[length.hem..end]
+    and after.wound == before.wound
+    and after.open == before.open
+}
+
 pub fn Stock.sell(edit self, length: Length) {
   proved require is_cut_length(self, length)
-  claim @wound == old @wound and @open == old @open
-  claim @joints == (old @joints)[..length.hem] + (old @joints)[length.end()..]
-  claim @sold == old @sold + (old @joints)[length.hem..length.end()]
+  claim has_sold(old self, self, length)
 
   @sold.extend(@joints[length.hem..length.end()])
   @joints.remove_range(length.hem, length.end())
