@@ -1,0 +1,203 @@
+import random
+
+import ./friction { Finish }
+import ./seller { Move }
+import ./stage
+import ./stock { BoltId, Strip }
+import ./vector { Vector }
+
+// A fresh stall, with Prints no. 4.
+data Game { today: Day = Day(), trader: Seller = Seller() }
+
+fn Game.play(edit self, seconds: F64) {
+  for _ in 0..(seconds * F64(stage.steps_per_second)).to_int_clamped() { @trader.step() }
+}
+
+fn Game.settle(edit self) {
+  @play(30.0)
+  expect @trader.is_at_rest
+}
+
+fn Game.lower_to(edit self, strips: Int) {
+  @trader.start(:lower)
+  while @trader.stall.attached_strips() < strips { @trader.step() }
+}
+
+fn Game.cut(edit self, strips: Int) {
+  @lower_to(strips)
+  @trader.cut()
+  @settle()
+}
+
+fn Game.sell(edit self) { @today.sell(edit @trader, 4) }
+
+// The reason that Sell gives. It has to change nothing.
+fn Game.refusal(edit self) -> Refusal {
+  before = copy self
+  @sell() catch reason {
+    expect @today == before.today and @trader.stall.cloth == before.trader.stall.cloth
+    return reason
+  }
+
+  panic("she has bought it")
+}
+
+// Takes a joint through these places, and lets it go.
+fn Game.drag(edit self, joint: Size, places: [Vector]) {
+  @trader.hand_over(joint)
+  for place in places {
+    from = @trader.stall.place(joint)
+    for hundredths in 1..=150 {
+      @trader.guide_hand(from.toward(place, min(F64(hundredths) / 100.0, 1.0)))
+      @play(0.01)
+    }
+  }
+
+  @trader.stop()
+  @settle()
+}
+
+fn Game.figures(self) -> (Int, Int) { (@today.takings(), @today.inches_given()) }
+
+fn Game.counts(self, bolt: BoltId) -> (Int, Int, Int) {
+  count = @trader.stall.cloth.stock
+  (count.wound[bolt], count.unwound(bolt), count.sold_from(bolt))
+}
+
+fn Game.cut_sizes(self) -> List<Int> {
+  @trader.stall.cloth.stock.cut_lengths().map(length => Int(length.strips))
+}
+
+test "an attached end has to be cut first, if it's her print and long enough" {
+  var game = Game {}
+  bolt = each(0, 1)
+  game.trader.take_bolt(bolt)
+  game.lower_to(71)
+  expect game.refusal() == :lacking
+  game.lower_to(72)
+  expect game.refusal() == if bolt == 0 { Refusal.uncut } else { :lacking }
+}
+
+test "77 strips fetch 3,000 F in either cotton, and the bolt goes on from its 78th" {
+  set_time_limit(120s)
+  var game = Game {}
+  game.trader.set_finish(each(Finish.stiff, Finish.washed))
+  game.settle()
+  game.cut(77)
+  game.sell()
+  (wound, out, sold) = game.counts(0)
+  expect game.figures() == (3000, 5) and game.today.buyer == 2 and (wound + out, sold) == (139, 77)
+  expect game.cut_sizes().is_empty() and game.trader.stall.attached_strips() == out
+  expect game.trader.stall.cloth.stock.joints[1] == :after(Strip { bolt: 0, number: 77 })
+}
+
+test "71 strips aren't two yards, and 72 are" {
+  set_time_limit(120s)
+  var short = Game {}, exact = Game {}
+  short.cut(71)
+  expect short.refusal() == :lacking
+  exact.cut(72)
+  exact.sell()
+  expect exact.figures() == (3000, 0)
+}
+
+// Lengths of 90 and 80, with the first drawn off to the far end of the mat before the second is
+// cut.
+fn two_lengths() -> Game {
+  var game = Game {}
+  game.cut(90)
+  game.drag(45, [Vector(700.0, 300.0), Vector(980.0, 150.0), Vector(980.0, 600.0)])
+  game.cut(80)
+  expect game.cut_sizes() == [90, 80]
+  game
+}
+
+test "of a 90 and an 80 that lie apart, she takes the 80" {
+  set_time_limit(120s)
+  var game = two_lengths()
+  game.sell()
+  expect game.figures() == (3000, 8) and game.cut_sizes() == [90]
+}
+
+test "with the 90 dragged over the 80, she takes the 90, and the 80 stays" {
+  set_time_limit(120s)
+  var game = two_lengths()
+  game.drag(0, [Vector(700.0, 480.0), Vector(390.0, 540.0), Vector(390.0, 590.0)])
+  before = copy game.trader.stall.cloth.points
+  game.sell()
+  expect game.figures() == (3000, 18) and game.cut_sizes() == [80]
+  expect game.trader.stall.cloth.points == before[91..]
+}
+
+test "a length that's under the second bolt's end has to be pulled free" {
+  set_time_limit(120s)
+  var game = Game {}
+  game.cut(77)
+  game.trader.take_bolt(1)
+  game.lower_to(100)
+  game.trader.stop()
+  game.settle()
+  expect game.refusal() == :covered
+
+  game.drag(38, [Vector(1000.0, 620.0), Vector(1000.0, 150.0), Vector(1000.0, 600.0)])
+  second = game.counts(1)
+  game.sell()
+  expect game.figures() == (3000, 5) and game.counts(1) == second
+  game.trader.start(:wind_back)
+  game.settle()
+  expect second.1 >= 100 and game.counts(1).1 <= 42
+}
+
+test "a covered length is the reason that's given, though the attached end would do too" {
+  set_time_limit(120s)
+  var game = Game {}
+  game.cut(77)
+  game.lower_to(100)
+  expect game.refusal() == :covered
+}
+
+test "a length that was left by a change of bolts can be sold" {
+  set_time_limit(120s)
+  var game = Game {}
+  game.lower_to(80)
+  game.trader.take_bolt(1)
+  game.settle()
+  game.sell()
+  expect game.figures() == (3000, 8)
+}
+
+test "four whole bolts serve four buyers, and end the day" {
+  set_time_limit(120s)
+  var game = Game {}, yards = 0, bolts = List<Int>()
+  while game.today.order is some(order) {
+    (yards, bolts) = (yards + order.yards, bolts + [Int(order.bolt)])
+    game.trader.take_bolt(order.bolt)
+    game.trader.start(:lower)
+    game.settle()
+    game.sell()
+    expect game.counts(bolts[bolts.size - 1]) == (0, 0, 216)
+    expect bolts.size > 1 or game.figures() == (3000, 144)
+  }
+
+  expect bolts.sorted() == [0, 1, 2, 3] and game.today.sales.size == 4
+  expect game.figures() == (1500 * yards, 864 - 36 * yards)
+}
+
+// The orders of a day on which everyone is sent off.
+fn orders_at(seed: Int) -> List<Order> {
+  var today = Day(), asked = List<Order>()
+  while today.order is some(order) {
+    asked.push(order)
+    today.send_off(Stall(), seed)
+  }
+
+  expect today.takings() == 0 and today.inches_given() == 0
+  asked
+}
+
+test "every day has eight buyers, and all but the first vary with the Prints no." {
+  days = List.filled_by(100, at => orders_at(at + 1))
+  expect days.all(asked => asked.size == 8 and asked[0] == Order { bolt: 0, yards: 2 })
+  expect Set.of(days).size == 100 and orders_at(4) == days[3]
+  for buyer in 1..8 { expect Set.of(days.map(asked => asked[buyer])).size >= 14 }
+}
