@@ -59,13 +59,20 @@ hgroup p { margin: 0; font-size: 0.85rem; color: #cfc6e6 }
   pointer-events: none;
 }
 
+.caption.refusal { outline: 2px solid var(--marigold); color: var(--marigold); font-weight: 600 }
 .caption p { margin: 0 }
 .force { display: grid; grid-template-columns: 7.5rem 9rem; align-items: center; font-variant-numeric: tabular-nums }
 
 .till { display: flex; flex-wrap: wrap; align-items: center; justify-content: space-between; gap: 6px 16px }
 .till .row { --gap: 8px }
+.order { display: flex; flex: 1 1 16rem; align-items: center; gap: 8px }
+.order .swatch { width: 34px; height: 34px }
+.order p { display: grid; margin: 0; line-height: 1.2 }
+.order small { font-size: 0.75rem; color: #cfc6e6 }
+.order strong { color: var(--marigold) }
+.order .summary small { font-size: 0.85rem; color: var(--cream) }
 .figures { display: flex; gap: 4px 18px; margin: 0; font-variant-numeric: tabular-nums; white-space: nowrap }
-.figures div { display: grid; line-height: 1.2 }
+.figures div { display: grid; min-width: 4.6rem; line-height: 1.2 }
 .figures dt { font-size: 0.75rem; color: #cfc6e6 }
 .figures dd { margin: 0; font-weight: 600 }
 
@@ -112,7 +119,8 @@ hgroup p { margin: 0; font-size: 0.85rem; color: #cfc6e6 }
 @media (max-width: 36rem) {
   .caption { top: 6px; right: 6px; padding: 3px 8px; font-size: 0.72rem }
   .scene { aspect-ratio: 880 / 680 }
-  .moves .row, .moves .segmented, .moves button { flex: auto }
+  .moves .row, .moves .segmented, .moves button, .till > *, .till button { flex: auto }
+  .figures { justify-content: space-between }
   .moves .row button { min-width: 30% }
   .scene canvas { left: calc(-100% * 193 / 880); width: calc(100% * 1280 / 880) }
 }

@@ -1,17 +1,30 @@
-// The note in the picture's corner: what to try next, or how a tug is going.
+// The note in the picture's corner: what to try next, how a tug is going, or why there's no sale.
 import ./friction { Tug }
 import ./hand { hardest_pull_grams }
 import ./market
+import ./orders { Order, Refusal }
 import ./stall { Stall }
 
 pub view Caption() {
   live tug = market.trader.stall.tug()
-  live words = advice(market.trader.stall)
+  live words = if market.refusal is some(reason) and market.today.order is some(order) {
+    explanation(reason, order, market.designs[order.bolt].motif.title)
+  } else {
+    "{advice(market.trader.stall)}"
+  }
 
-  <div class="caption">
+  <div class="caption" class.refusal={market.refusal is not none}>
     if @tug is some(tug) { <Gauge tug={tug}/> }
     <p role="status">{@words}</p>
   </div>
+}
+
+fn explanation(reason: Refusal, order: Order, print_name: Str) -> Text {
+  match reason {
+    :covered => "It's under other cloth. Pull it free."
+    :uncut => "Cut it off the bolt first."
+    :lacking => "She wants {order.amount()} of {print_name}."
+  }
 }
 
 fn advice(stall: Stall) -> Literal {
@@ -26,10 +39,16 @@ fn advice(stall: Stall) -> Literal {
   }
 
   if stall.cloth.stock.wound.all(wound => wound == 0) {
-    return "All four bolts are on the mat. Rummage in the pile, or start over."
+    if stall.cloth.points.is_empty() { return "Every inch is sold. Start over for a new day." }
+    return if stall.cloth.stock.sold.is_empty() {
+      "All four bolts are on the mat. Rummage in the pile, or start over."
+    } else {
+      "All that's left is on the mat. Rummage in the pile, or start over."
+    }
   }
 
   if stall.wound() == 0 {
+    if stall.cloth.points.is_empty() { return "That board is bare. Take another bolt." }
     return "That board is bare. Take another bolt, or tug a fold."
   }
 

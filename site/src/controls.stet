@@ -63,6 +63,7 @@ view BoltButton(bolt: BoltId) {
   live print = market.designs[bolt]
   live wound = market.trader.stall.cloth.stock.wound[bolt]
   live unwound = market.trader.stall.cloth.stock.unwound(bolt)
+  live sold = market.trader.stall.cloth.stock.sold_from(bolt)
 
   <button
     class="plain bolt"
@@ -80,12 +81,15 @@ view BoltButton(bolt: BoltId) {
           style.background-color={@print.dyes.ground}
         ></span>
       </span>
-      <small class="count">"{@wound} wound + {@unwound} out"</small>
+      <small class="count">
+        "{@wound} wound + {@unwound} out"
+        if @sold > 0 { " + {@sold} sold" }
+      </small>
     </span>
   </button>
 }
 
-view Swatch(print: Print) {
+pub view Swatch(print: Print) {
   <canvas
     class="swatch"
     width="180"

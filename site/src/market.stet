@@ -1,5 +1,7 @@
-// The page's state: the seller and her stall, and the day's prints.
+// The page's state: the seller and her stall, and the day's buyers and prints.
+import ./day { Day }
 import ./friction { Finish }
+import ./orders { Refusal }
 import ./picking
 import ./prints
 import ./seller { Move, Seller }
@@ -14,8 +16,12 @@ pub const last_seed = 9999
 const longest_frame_ms = 34.0
 
 pub var trader = Seller()
+pub var today = Day()
 pub var seed: Seed = 4
 pub live designs = prints.from_seed(@seed)
+
+// Why Sell has just made no sale.
+pub var refusal: Refusal? = none
 
 var steps_owed = 0.0
 
@@ -43,7 +49,35 @@ pub fn toggle(move: Move) {
   if @trader.move == move { @trader.stop() } else { @trader.start(move) }
 }
 
-pub fn cut() { @trader.cut() }
+pub fn cut() {
+  @trader.cut()
+  @refusal = none
+}
+
+pub fn sell() {
+  if @today.order is none { return }
+  @today.sell(edit @trader, @seed) catch reason {
+    explain(reason)
+    return
+  }
+
+  @refusal = none
+}
+
+action explain(reason: Refusal) {
+  restart if running
+
+  @refusal = reason
+  await sleep(6s)
+  @refusal = none
+}
+
+pub fn send_off() {
+  if @today.order is none { return }
+  @today.send_off(@trader.stall, @seed)
+  @refusal = none
+}
+
 pub fn take_bolt(bolt: BoltId) { @trader.take_bolt(bolt) }
 pub fn set_finish(finish: Finish) { @trader.set_finish(finish) }
 pub fn set_seed(chosen: Seed) { @seed = chosen }
@@ -55,7 +89,7 @@ pub fn shuffle_prints() {
 
 pub fn start_over() {
   finish = @trader.stall.finish
-  @trader = Seller()
+  (@trader, @today, @refusal) = (Seller(), Day(), none)
   @trader.set_finish(finish)
 }
 
@@ -67,6 +101,7 @@ pub fn press(pointer: Int, place: Vector) {
     :joint(joint) => {
       @grip = Grip { pointer, offset: place - @trader.stall.place(joint) }
       @trader.hand_over(joint)
+      @refusal = none
     }
   }
 }

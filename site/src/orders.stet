@@ -12,6 +12,7 @@ pub type Yards = Int where 1 <= it <= most_yards
 pub data Order { bolt: BoltId, yards: Yards }
 
 pub fn Order.strips(self) -> Int { @yards * strips_per_yard }
+pub fn Order.amount(self) -> Text { @yards.with_noun("yard", "yards") }
 
 pub fn Order.is_met_by(self, length: Length) -> Bool {
   claim result == (length.bolt == @bolt and length.strips >= 36 * @yards)

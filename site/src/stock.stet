@@ -224,3 +224,11 @@ pub fn Stock.sold_from(self, bolt: BoltId) -> Int {
 
   @sold.count(joint => joint is :after(strip) and strip.bolt == bolt)
 }
+
+pub fn Stock.unsold(self) -> Int {
+  claim result + @sold_from(0) + @sold_from(1) + @sold_from(2) + @sold_from(3) == 864
+
+  var strips = 0
+  for bolt in 0..bolt_count { strips += @wound[bolt] + @unwound(bolt) }
+  strips
+}

@@ -11,6 +11,18 @@ fn figure(tab: BrowserTab, label: Str) -> Text {
 
 fn count(tab: BrowserTab, bolt: Int) -> Text { tab.texts(css(".count"))[bolt] }
 
+fn order(tab: BrowserTab) -> Text { tab.texts(css(".order p")).join("") }
+fn note(tab: BrowserTab) -> Text { tab.texts(css(".caption p")).join("") }
+fn money(tab: BrowserTab) -> (Text, Text) { (figure(tab, "Takings"), figure(tab, "Given away")) }
+
+// What Sell says. It mustn't change a figure.
+fn refused(tab: BrowserTab) -> Text {
+  before = tab.texts(css(".till, .count"))
+  tab.click("Sell")
+  expect tab.texts(css(".till, .count")) == before
+  note(tab)
+}
+
 test "the measure follows the attached end, and Cut is off while there's none" {
   set_time_limit(240s)
   var twins = Twins()
@@ -25,4 +37,150 @@ test "the measure follows the attached end, and Cut is off while there's none" {
   wait(3s)
   expect figure(tab, "Measure") == "0 yd 27 in" and count(tab, 0) == "112 wound + 104 out"
   expect not tab.is_disabled("Cut")
+}
+
+test "the first buyer turns down a yard and an uncut end, and pays for 77 strips once they're cut" {
+  set_time_limit(240s)
+  var twins = Twins()
+  tab = twins.tab
+  expect order(tab) == "Buyer 1 of 8 wants 2 yards of Disques" and money(tab) == ("0 F", "0 in")
+  expect refused(tab) == "She wants 2 yards of Disques."
+  wait(7s)
+  expect note(tab) == "Take hold of the cloth. Pull it, flick it or let it down."
+  twins.lower_to(77)
+  expect refused(tab) == "Cut it off the bolt first."
+  twins.cut()
+  expect note(tab) != "Cut it off the bolt first." and is_on_mat(tab)
+  tab.click("Sell")
+  expect money(tab) == ("3,000 F", "5 in") and order(tab).starts_with("Buyer 2 of 8 wants")
+  expect count(tab, 0) == "112 wound + 27 out + 77 sold" and count(tab, 1) == "216 wound + 0 out"
+  wait(100ms)
+  expect not is_on_mat(tab)
+
+  tab.click("Start over")
+  expect order(tab) == "Buyer 1 of 8 wants 2 yards of Disques" and money(tab) == ("0 F", "0 in")
+  expect count(tab, 0) == "216 wound + 0 out"
+}
+
+// Whether cloth is painted on the mat, under the counter's lip.
+fn is_on_mat(tab: BrowserTab) -> Bool {
+  zoom = tab.bounding_box(css(".cloth")).width / 1280.0
+  tab.color_at(css(".cloth"), 480.0 * zoom, 580.0 * zoom).a == 255
+}
+
+test "Sell says when her length is under other cloth" {
+  set_time_limit(240s)
+  tab = open_tab("/")
+  tab.set_frame_rate(30)
+  for bolt in 0..2 {
+    tab.click(css(".bolt:nth-child({bolt + 1})"))
+    tab.click("Lower")
+    wait(3s)
+  }
+
+  expect refused(tab) == "It's under other cloth. Pull it free."
+}
+
+test "a drag goes on through the sale of other cloth, and ends with the sale of its own" {
+  set_time_limit(240s)
+  var twins = Twins()
+  twins.lower_to(77)
+  twins.cut()
+  (tab, is_on_sold) = (twins.tab, each(false, true))
+  zoom = tab.bounding_box(css(".cloth")).width / 1280.0
+  held = twins.seller.stall.place(if is_on_sold { 77 } else { 80 }) * zoom
+  tab.point_at(css(".cloth"), held.x, held.y)
+  tab.pointer_down()
+  expect tab.count(css(".holding")) == 1
+  tab.press_in("Sell", "enter")
+  expect money(tab) == ("3,000 F", "5 in")
+  expect tab.count(css(".holding")) == if is_on_sold { 0 } else { 1 }
+  tab.point_at(css(".cloth"), 900.0 * zoom, 200.0 * zoom)
+  wait(1s)
+  expect figure(tab, "Measure").starts_with(if is_on_sold { "0 yd 27 in" } else { "1 yd" })
+}
+
+// Sends everyone off, and returns what they wanted.
+fn eight_orders(tab: BrowserTab) -> List<Text> {
+  List.filled_by(8, at => {
+    wanted = order(tab)
+    expect wanted.starts_with("Buyer {at + 1} of 8 wants")
+    tab.click("Not today")
+    wanted
+  })
+}
+
+// The orders with each print's name replaced by its bolt's number.
+fn by_bolt(tab: BrowserTab, wanted: [Text]) -> List<Text> {
+  names = tab.texts(css(".bolt strong"))
+  wanted.map(words => {
+    bolt = names.find_where(name => words.ends_with(name)) else panic("no bolt has that print")
+    words.replace(names[bolt], "bolt {bolt + 1}")
+  })
+}
+
+test "eight who are sent off end the day, and the same Prints no. brings the same eight again" {
+  set_time_limit(240s)
+  tab = open_tab("/")
+  tab.set_frame_rate(30)
+  wait(2s)
+  first_day = by_bolt(tab, eight_orders(tab))
+  expect order(tab)
+    == "The day is over. 0 buyers served, 0 F taken, 0 inches given, 864 inches unsold."
+  expect tab.is_disabled("Sell") and tab.is_disabled("Not today")
+  tab.click("Fling")
+  wait(2s)
+  expect count(tab, 0) == "111 wound + 105 out" and order(tab).ends_with("864 inches unsold.")
+
+  tab.click("Start over")
+  expect by_bolt(tab, eight_orders(tab)) == first_day
+  tab.type("Prints no.", "5")
+  tab.press("enter")
+  tab.click("Start over")
+  other_day = by_bolt(tab, eight_orders(tab))
+  expect other_day[0] == "Buyer 1 of 8 wants 2 yards of bolt 1" and other_day[1..] != first_day[1..]
+}
+
+// The color at the edge of a swatch, which is its print's ground.
+fn ground_of(tab: BrowserTab, within: Str) -> (Int, Int, Int) {
+  color = tab.color_at(css("{within} .swatch"), 0.0, 20.0)
+  (color.r, color.g, color.b)
+}
+
+test "an order keeps its bolt and yards when the prints change, and shows that bolt's swatch" {
+  set_time_limit(240s)
+  tab = open_tab("/")
+  for seed in ["5", "77", "9999", "4", "4", "4"] {
+    tab.click("Not today")
+    before = by_bolt(tab, [order(tab)])
+    tab.type("Prints no.", seed)
+    tab.press("enter")
+    expect by_bolt(tab, [order(tab)]) == before
+    number = before[0].words().list().last() else panic("there's no order")
+    expect ground_of(tab, ".order") == ground_of(tab, ".bolt:nth-child({number})")
+  }
+}
+
+test "four whole bolts end the day with nothing unsold" {
+  set_time_limit(300s)
+  tab = open_tab("/")
+  tab.set_frame_rate(30)
+  var yards = 0
+  for served in 0..4 {
+    numbers = by_bolt(tab, [order(tab)])[0].words().list().filter_map(word => word.to_int())
+    [_, _, wanted, bolt] = numbers else panic("that isn't an order")
+    yards += wanted
+    tab.click(css(".bolt:nth-child({bolt})"))
+    tab.click("Lower")
+    expect test_tabs.becomes_true(15s, () => tab.is_disabled("Lower"))
+    tab.click("Sell")
+    expect count(tab, bolt - 1) == "0 wound + 0 out + 216 sold"
+    expect served > 0 or money(tab) == ("3,000 F", "144 in")
+    expect served == 3 or note(tab) == "That board is bare. Take another bolt."
+  }
+
+  (takings, given) = ((1500 * yards).with_commas(), 864 - 36 * yards)
+  expect order(tab)
+    == "The day is over. 4 buyers served, {takings} F taken, {given} inches given, 0 inches unsold."
+  expect tab.is_disabled("Sell") and note(tab) == "Every inch is sold. Start over for a new day."
 }
