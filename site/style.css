@@ -41,7 +41,25 @@ hgroup p { margin: 0; font-size: 0.85rem; color: #cfc6e6 }
   user-select: none;
 }
 
-.scene canvas { position: absolute; width: 100%; max-width: none; height: 100% }
+.scene > canvas, .buyers { position: absolute; width: 100%; max-width: none; height: 100% }
+
+/* She stands just beyond the mat's far edge, in the part of the stage that a phone shows. */
+.buyer {
+  position: absolute;
+  left: calc(100% * 850 / 1280);
+  top: calc(100% * 164 / 680);
+  width: calc(100% * 150 / 1280);
+  height: calc(100% * 360 / 680);
+  transform-origin: 50% 97%;
+}
+
+.buyer.next { animation: step-up 1s 0.5s ease-out backwards, sway 0.25s 0.5s 4 alternate }
+.buyer.leaving { animation: walk-off 2.4s linear forwards, sway 0.25s 10 alternate }
+
+@keyframes step-up { from { opacity: 0; translate: -70% -12%; scale: 0.5 } 40% { opacity: 1 } }
+@keyframes walk-off { to { translate: 300% 0 } }
+@keyframes sway { from { rotate: -1.2deg } to { rotate: 1.2deg } }
+
 
 .cloth { touch-action: none }
 .cloth.can-grab { cursor: grab }
@@ -98,8 +116,10 @@ hgroup p { margin: 0; font-size: 0.85rem; color: #cfc6e6 }
 .bolt:hover { background: #ffffff1c }
 .bolt[aria-pressed="true"] { border-color: var(--marigold) }
 .bolt small { color: #cfc6e6; font-variant-numeric: tabular-nums }
+.count { line-height: 1.1 }
+.sold { white-space: nowrap }
 .swatch { flex: none; width: 62px; height: 62px; border-radius: 7px }
-.about { display: grid; flex: 1; gap: 3px; min-width: 0 }
+.about { display: grid; flex: 1; gap: 3px; min-width: 0; margin-block: -4px }
 .name { display: grid; line-height: 1.15 }
 .bar { display: block; height: 5px; overflow: hidden; border-radius: 3px; background: #ffffff24 }
 .bar span { display: block; height: 100% }
@@ -111,6 +131,7 @@ hgroup p { margin: 0; font-size: 0.85rem; color: #cfc6e6 }
   .bolts { grid-template-columns: repeat(2, minmax(0, 1fr)) }
   .bolt { gap: 6px; padding: 5px; font-size: 0.8rem }
   .swatch { width: 40px; height: 40px }
+  .about { margin-block: 0 }
   .name small { display: none }
 }
 
@@ -122,5 +143,5 @@ hgroup p { margin: 0; font-size: 0.85rem; color: #cfc6e6 }
   .moves .row, .moves .segmented, .moves button, .till > *, .till button { flex: auto }
   .figures { justify-content: space-between }
   .moves .row button { min-width: 30% }
-  .scene canvas { left: calc(-100% * 193 / 880); width: calc(100% * 1280 / 880) }
+  .scene > canvas, .buyers { left: calc(-100% * 193 / 880); width: calc(100% * 1280 / 880) }
 }

@@ -1,4 +1,4 @@
-import test_tabs { BrowserTab, css, open_tab, wait }
+import test_tabs { BoundingBox, BrowserTab, css, open_tab, wait }
 
 import ./bolt { Bolt }
 import ./helpers { Twins }
@@ -212,6 +212,64 @@ test "at any width, the bolt in use and anywhere that cloth can lie are in view,
       expect scale(tab) >= 0.9 * F64(min(width, 896) - 20) / stage_in_window
     }
   }
+}
+
+fn is_within(inner: BoundingBox, outer: BoundingBox) -> Bool {
+  outer.x <= inner.x
+    and inner.x + inner.width <= outer.x + outer.width
+    and outer.y <= inner.y
+    and inner.y + inner.height <= outer.y + outer.height
+}
+
+// The buyer is in the picture and behind the cloth, and her order is clear of it and in the window.
+fn expect_buyer_in_view(tab: BrowserTab, width: Int, height: Int) {
+  (frame, order) = (tab.bounding_box(css(".scene")), tab.bounding_box(css(".order")))
+  window = BoundingBox { x: 0.0, y: 0.0, width: F64(width), height: F64(height) }
+  buyer = tab.bounding_box(css(".waiting"))
+  expect is_within(buyer, frame) and is_within(frame, window) and is_within(order, window)
+  expect order.y >= frame.y + frame.height and tab.count(css(".buyers ~ .cloth")) == 1
+  expect tab.color_at(css(".waiting"), buyer.width / 2.0, buyer.height * 0.7).a == 255
+  expect not tab.overflows_horizontally(css("html"))
+}
+
+test "the buyer and her order are in view at any width" {
+  set_time_limit(120s)
+  tab = open_tab("/")
+  tab.set_frame_rate(4)
+  for width in [320, 360, 430, 576, 577, 700, 896, 897, 1280, 1920] {
+    for height in [640, 1000] {
+      tab.resize(width, height)
+      expect_buyer_in_view(tab, width, height)
+    }
+  }
+}
+
+fn press_by_keyboard(tab: BrowserTab, button: Str, key: Str) {
+  for _ in 0..40 {
+    if not tab.is_focused(button) { tab.press("tab") }
+  }
+
+  expect tab.is_focused(button)
+  tab.press(key)
+}
+
+test "on a phone, the buyer hides nothing that's been flung, and the keyboard can cut and sell it" {
+  set_time_limit(240s)
+  var twins = Twins()
+  (width, height) = each((390, 800), (320, 640))
+  twins.tab.resize(width, height)
+  twins.fling()
+  twins.fling()
+  tab = twins.tab
+  expect_buyer_in_view(tab, width, height)
+  expect are_in_view(tab, twins.seller.stall.cloth.points.map(stage.place_of), 0.0)
+
+  press_by_keyboard(tab, "Cut", "enter")
+  wait(6s)
+  press_by_keyboard(tab, "Sell", "space")
+  expect tab.is_visible("3,000 F") and tab.is_visible("Buyer 2 of 8 wants")
+  press_by_keyboard(tab, "Not today", "enter")
+  expect tab.is_visible("Buyer 3 of 8 wants") and not tab.overflows_horizontally(css("html"))
 }
 
 fn point(tab: BrowserTab, x: F64, y: F64) {

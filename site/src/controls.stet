@@ -83,7 +83,7 @@ view BoltButton(bolt: BoltId) {
       </span>
       <small class="count">
         "{@wound} wound + {@unwound} out"
-        if @sold > 0 { " + {@sold} sold" }
+        if @sold > 0 { " "<span class="sold">"+ {@sold} sold"</span> }
       </small>
     </span>
   </button>

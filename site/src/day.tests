@@ -1,5 +1,3 @@
-import random
-
 import ./friction { Finish }
 import ./seller { Move }
 import ./stage

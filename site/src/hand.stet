@@ -58,7 +58,9 @@ pub fn Hand.new(
 }
 
 // The same hold on the same cloth, once a length has been taken away, unless it was on that length.
-pub fn Hand.without(self, gone: Length) -> Hand? { Hand { ..self, joint: try gone.renumbered(@joint) } }
+pub fn Hand.without(self, gone: Length) -> Hand? {
+  Hand { ..self, joint: try gone.renumbered(@joint) }
+}
 
 fn is_in_fold(joint: Size, pinch: Size, joints: [Joint], reach: Int) -> Bool {
   (joint - pinch).abs() <= reach and stock.is_one_length(joints, joint, pinch)

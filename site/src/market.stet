@@ -1,5 +1,5 @@
 // The page's state: the seller and her stall, and the day's buyers and prints.
-import ./day { Day }
+import ./day { BuyerNumber, Day }
 import ./friction { Finish }
 import ./orders { Refusal }
 import ./picking
@@ -22,6 +22,11 @@ pub live designs = prints.from_seed(@seed)
 
 // Why Sell has just made no sale.
 pub var refusal: Refusal? = none
+
+// A buyer who's still walking off, with the print that she's carrying.
+pub data Departure { key buyer: BuyerNumber, bought: BoltId? }
+
+pub var leaving: List<Departure> = []
 
 var steps_owed = 0.0
 
@@ -55,13 +60,13 @@ pub fn cut() {
 }
 
 pub fn sell() {
-  if @today.order is none { return }
+  gone = Departure { buyer: @today.buyer, bought: @today.order?.bolt else return }
   @today.sell(edit @trader, @seed) catch reason {
     explain(reason)
     return
   }
 
-  @refusal = none
+  see_off(gone)
 }
 
 action explain(reason: Refusal) {
@@ -74,8 +79,18 @@ action explain(reason: Refusal) {
 
 pub fn send_off() {
   if @today.order is none { return }
+  see_off(Departure { buyer: @today.buyer, bought: none })
   @today.send_off(@trader.stall, @seed)
+}
+
+// The style sheet has her out of the picture by the time that this ends.
+action see_off(gone: Departure) {
+  restart if running
+
   @refusal = none
+  @leaving.push(gone)
+  await sleep(3s)
+  @leaving.clear()
 }
 
 pub fn take_bolt(bolt: BoltId) { @trader.take_bolt(bolt) }
@@ -89,7 +104,7 @@ pub fn shuffle_prints() {
 
 pub fn start_over() {
   finish = @trader.stall.finish
-  (@trader, @today, @refusal) = (Seller(), Day(), none)
+  (@trader, @today, @refusal, @leaving) = (Seller(), Day(), none, [])
   @trader.set_finish(finish)
 }
 

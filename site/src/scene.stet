@@ -2,6 +2,7 @@
 import browser
 
 import ./backdrop
+import ./buyers { Buyers }
 import ./caption { Caption }
 import ./fabric { Fabric }
 import ./market { Seed }
@@ -24,6 +25,7 @@ pub view Scene() {
 
   <div class="scene">
     <canvas class="backdrop" aria-hidden="true" on.mount={await keep_backdrop(element)}></canvas>
+    <Buyers/>
     <canvas
       class="cloth"
       role="img"
