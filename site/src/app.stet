@@ -1,8 +1,13 @@
 import widgets/toasts
 
 import ./controls { Bolts, Moves, Settings }
+import ./day
 import ./scene { Scene }
+import ./stock
 import ./till { Till }
+
+// No cloth leaves the stall unless a buyer pays for it.
+claim never uses stock.Stock.sell except [day.Day.sell]
 
 view Page() {
   <main class="dark">

@@ -175,6 +175,17 @@ pub fn Stall.free_end(self) -> Size? { @cloth.stock.joints.find_last_where(joint
 
 // How many unwound strips are still part of the chosen bolt.
 pub fn Stall.attached_strips(self) -> Int {
+  // The measure and the buyers' orders rely on this to be the whole of the last length, and no
+  // more.
+  spec joints = @cloth.stock.joints
+  claim if @is_attached() {
+    0 <= result < joints.size
+      and joints[joints.size - 1 - result] == :hem
+      and every at in joints.size - result..joints.size { joints[at] != :hem }
+  } else {
+    result == 0
+  }
+
   if @is_attached() and @free_end() is some(hem) { @cloth.points.size - 1 - hem } else { 0 }
 }
 
