@@ -1,3 +1,5 @@
+import random
+
 import ./friction { Finish }
 import ./seller { Move }
 import ./stage
@@ -198,4 +200,45 @@ test "every day has eight buyers, and all but the first vary with the Prints no.
   expect days.all(asked => asked.size == 8 and asked[0] == Order { bolt: 0, yards: 2 })
   expect Set.of(days).size == 100 and orders_at(4) == days[3]
   for buyer in 1..8 { expect Set.of(days.map(asked => asked[buyer])).size >= 14 }
+}
+
+// Presses every button and jerks the cloth about at random, and tries for a sale after each go.
+fn traded_roughly(seed: Int) -> Game {
+  var rng = random.new(seed), game = Game {}
+  for _ in 0..60 {
+    count = game.trader.stall.cloth.points.size
+    match rng.below(10) {
+      0 => game.trader.take_bolt(game.today.order?.bolt else 0)
+      1 => game.trader.set_finish(Finish.all[rng.below(2)])
+      2 | 3 | 7 => game.trader.start(Move.all[rng.below(6)])
+      4 | 5 if count > 0 => game.trader.hand_over(rng.below(count))
+      6 => game.trader.cut()
+      else => {}
+    }
+
+    game.trader.guide_hand(Vector(rng.float() * 1600.0 - 200.0, rng.float() * 900.0 - 100.0))
+    for _ in 0..rng.below(480) { game.trader.step() }
+    if game.today.order is not none {
+      game.today.sell(edit game.trader, seed) catch _ {}
+    }
+  }
+
+  game
+}
+
+// In the last of these, a length was cut while it was caught under the bolt, and once stayed there.
+test "after rough trading, the books add up, the cut cloth is down and the bolt is laid out" {
+  set_time_limit(300s)
+  var game = traded_roughly(each(0, 1, 2, 167))
+  game.trader.stop()
+  game.settle()
+  (stall, sold) = (game.trader.stall, 864 - game.trader.stall.cloth.stock.unsold())
+  expect sold > 0 and sold == game.today.takings() / 1500 * 36 + game.today.inches_given()
+  expect stall.has_bolt() and (stall.attached_strips() >= 13 or stall.wound() == 0)
+  for length in stall.cloth.stock.cut_lengths() {
+    for at in length.hem + 1..length.end() {
+      expect stall.place(at).y > stage.counter_top + stage.slab_thickness
+      expect (stall.place(at) - stall.place(at - 1)).length().is_near(10.0, 0.3)
+    }
+  }
 }

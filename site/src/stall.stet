@@ -26,6 +26,9 @@ const seat_tolerance = 4.0
 // This is long enough to set a bolt down, and for the cloth that was falling from it to pull up.
 const steadying_steps = stage.steps_per_second
 
+// A sweep takes well under a second, unless the cloth is caught under the bolt.
+const sweeping_steps = 2 * stage.steps_per_second
+
 // A hand that has gone no further than this has only touched the cloth, and hasn't pulled it.
 const longest_touch = stage.strip_length / 2.0
 
@@ -45,8 +48,8 @@ pub type Stall {
   // How many more steps she'll go on steadying the bolt for.
   steadying_left: Int = 0,
 
-  // Whether she has cut the end off, and is still sweeping it from the bolt and the counter.
-  is_sweeping: Bool = false,
+  // How many more steps she'll go on for, in sweeping an end that she has cut off the counter.
+  sweeping_left: Int = 0,
 
   // This starts afresh with each pinch, and whenever the pull isn't beating a fold's friction.
   headway: Headway = Headway(),
@@ -233,7 +236,7 @@ pub fn Stall.take_bolt(edit self, next: BoltId) {
   prove @cloth.points.size >= old @cloth.points.size - (old self).attached_strips()
   @cloth.cut()
   wound = @cloth.stock.wound
-  (@chosen, @bolt, @is_sweeping) = (next, Bolt(wound[next]), false)
+  (@chosen, @bolt, @sweeping_left) = (next, Bolt(wound[next]), 0)
   @arrival = Arrival { progress: 0.0, stack_height: stack_height(wound, next) }
   @fit_joints()
 }
@@ -247,7 +250,24 @@ pub fn Stall.cut(edit self) {
   @cloth.cut()
   @fit_joints()
   @steady_bolt()
-  @is_sweeping = true
+  @sweeping_left = sweeping_steps
+}
+
+fn Stall.is_sweeping(self) -> Bool { @sweeping_left > 0 and not @is_attached() }
+
+// If the cloth won't come free, she takes the bolt off it, and fetches it from the stack again.
+fn Stall.go_on_sweeping(edit self, is_way_clear: Bool) {
+  if not @is_sweeping() { return }
+  if is_way_clear {
+    @sweeping_left = 0
+  } else if @hand is none {
+    @sweeping_left -= 1
+    if @sweeping_left > 0 { return }
+    wound = @cloth.stock.wound
+    @cloth.put_bolt_away()
+    @bolt = Bolt(wound[@chosen])
+    @arrival = Arrival { progress: 0.0, stack_height: stack_height(wound, @chosen) }
+  }
 }
 
 // Hands over a cut length. The rest of the pile keeps its place, its speed and the forces on it, so
@@ -302,7 +322,7 @@ fn Stall.clear_counter(self, edit moving: Motion) -> Bool {
     if behind < place.x < stage.counter_lip { is_clear = false }
 
     // What she has cut off may be behind the bolt, and has to be lifted over it.
-    if @is_sweeping and place.x < stage.counter_lip {
+    if @is_sweeping() and place.x < stage.counter_lip {
       moving.velocities[at].y -= 2.0 * stage.gravity
       is_clear = false
     }
@@ -312,7 +332,7 @@ fn Stall.clear_counter(self, edit moving: Motion) -> Bool {
 }
 
 // Whether the chosen bolt is at the lip, and ready to be turned.
-pub fn Stall.has_bolt(self) -> Bool { @arrival.is_over() and not @is_sweeping }
+pub fn Stall.has_bolt(self) -> Bool { @arrival.is_over() and not @is_sweeping() }
 
 pub fn Stall.step(edit self) {
   // The gauge stays up for as long as a layer is over the pinch.
@@ -329,11 +349,11 @@ pub fn Stall.step(edit self) {
   var moving = @begin_motion()
   @pull_by_hand(edit moving, is_covered)
   is_way_clear = @clear_counter(edit moving)
-  if is_way_clear { @is_sweeping = false }
   weave.fall_through_air(edit moving)
   weave.resist_bending(edit moving, @finish)
   @balance(edit moving)
   @carry_out(moving, @arrival.next(is_way_clear))
+  @go_on_sweeping(is_way_clear)
   if @hand is some(holding) and @is_pull_winning() {
     @headway.record(@place(holding.joint))
   } else {
