@@ -234,6 +234,10 @@ pub fn Stall.take_bolt(edit self, next: BoltId) {
 
   // Only the strips that were checked for cover have gone.
   prove @cloth.points.size >= old @cloth.points.size - (old self).attached_strips()
+  prove every strip in @cloth.points.size..old @cloth.points.size {
+    cover.is_uncovered(old @cloth.stock.joints, old @cloth.points, strip)
+  }
+
   @cloth.cut()
   wound = @cloth.stock.wound
   (@chosen, @bolt, @sweeping_left) = (next, Bolt(wound[next]), 0)
