@@ -6,8 +6,15 @@ import ./stage
 import ./stock { BoltId, Strip }
 import ./vector { Vector }
 
-// A fresh stall, with Prints no. 4.
-data Game { today: Day = Day(), trader: Seller = Seller() }
+// A fresh stall, and its Prints no.
+data Game { today: Day = Day(), trader: Seller = Seller(), seed: Int = 4 }
+
+fn opened(finish: Finish, seed: Int = 4) -> Game {
+  var game = Game { seed }
+  game.trader.set_finish(finish)
+  game.settle()
+  game
+}
 
 fn Game.play(edit self, seconds: F64) {
   for _ in 0..(seconds * F64(stage.steps_per_second)).to_int_clamped() { @trader.step() }
@@ -29,7 +36,15 @@ fn Game.cut(edit self, strips: Int) {
   @settle()
 }
 
-fn Game.sell(edit self) { @today.sell(edit @trader, 4) }
+fn Game.sell(edit self) { @today.sell(edit @trader, @seed) }
+
+// This waits five seconds, as a player would, though the new end may still be swinging.
+fn Game.cut_and_sell(edit self, strips: Int) {
+  @lower_to(strips)
+  @trader.cut()
+  @play(5.0)
+  @sell()
+}
 
 // The reason that Sell gives. It has to change nothing.
 fn Game.refusal(edit self) -> Refusal {
@@ -80,9 +95,7 @@ test "an attached end has to be cut first, if it's her print and long enough" {
 
 test "77 strips fetch 3,000 F in either cotton, and the bolt goes on from its 78th" {
   set_time_limit(120s)
-  var game = Game {}
-  game.trader.set_finish(each(Finish.stiff, Finish.washed))
-  game.settle()
+  var game = opened(each(Finish.stiff, Finish.washed))
   game.cut(77)
   game.sell()
   (wound, out, sold) = game.counts(0)
@@ -164,6 +177,36 @@ test "a length that was left by a change of bolts can be sold" {
   game.settle()
   game.sell()
   expect game.figures() == (3000, 8)
+}
+
+test "a remnant of 24 stays with its bolt through a sale and a change, until it's lowered off" {
+  set_time_limit(120s)
+  var game = opened(each(Finish.stiff, Finish.washed), seed: 29)
+  game.cut_and_sell(80)
+  expect game.today.order == Order { bolt: 0, yards: 3 }
+  game.cut_and_sell(112)
+  (wound, out, sold) = game.counts(0)
+  expect game.figures() == (7500, 12) and (wound + out, sold) == (24, 192)
+  expect game.cut_sizes().is_empty()
+
+  game.trader.take_bolt(1)
+  game.play(each(0.0, 3.0))
+  game.trader.take_bolt(0)
+  game.play(10.0)
+  expect game.cut_sizes().is_empty() and game.trader.is_at_rest
+
+  game.trader.start(:lower)
+  game.settle()
+  expect game.counts(0) == (0, 24, 192) and game.cut_sizes() == [24] and not game.trader.can_cut()
+}
+
+test "210 strips are sold, and the last 6 stay with their bolt" {
+  set_time_limit(120s)
+  var game = opened(each(Finish.stiff, Finish.washed))
+  game.cut_and_sell(210)
+  game.settle()
+  expect game.figures() == (3000, 138) and game.cut_sizes().is_empty()
+  expect game.trader.stall.wound() + game.trader.stall.attached_strips() == 6
 }
 
 test "four whole bolts serve four buyers, and end the day" {
