@@ -100,6 +100,9 @@ pub fn Seller.guide_hand(edit self, target: Vector) {
 }
 
 pub fn Seller.step(edit self) {
+  // Laying a bolt out never drops cloth off its board.
+  claim if old @move == :present and (old self).stall.is_attached() { @stall.is_attached() }
+
   if @is_at_rest { return }
   if @needs_presenting() { @start(:present) }
   if @move is some(move) and @stall.has_bolt() and not @carry_on(move) { @stop() }

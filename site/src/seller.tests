@@ -483,6 +483,41 @@ test "a length that's cut drops to the mat, however short, and she lays the bolt
   expect_clean_cut(seller)
 }
 
+// The first bolt still has all of its remnant once the stall is at rest, and Lower takes it off.
+fn expect_remnant_to_stay(take seller: Seller, strips: Int) {
+  play(edit seller, 20.0)
+  expect seller.is_at_rest and seller.stall.wound() + seller.stall.attached_strips() == strips
+  expect seller.stall.attached_strips() >= min(strips, 13)
+  finish_move(edit seller, :lower)
+  expect seller.stall.cloth.stock.cut_lengths().last()?.strips == strips and not seller.can_cut()
+}
+
+test "every remnant stays with its bolt, however that comes to be laid out" {
+  set_time_limit(300s)
+  var seller = fresh(each(Finish.stiff, Finish.washed))
+  for strips in reverse 1..=40 {
+    lower_until(edit seller, 216 - strips)
+    var cut = copy seller
+    cut.cut()
+    expect_remnant_to_stay(copy cut, strips)
+
+    // Over an empty mat, she'd go on to a longer end.
+    sell_first_length(edit cut)
+    expect_remnant_to_stay(copy cut, strips)
+
+    cut.take_bolt(1)
+    cut.take_bolt(0)
+    expect_remnant_to_stay(copy cut, strips)
+
+    // A finger stops her part of the way through, and doesn't pull.
+    while not cut.can_cut() { cut.step() }
+    play(edit cut, 0.1 * F64(strips % 8))
+    cut.hand_over(0)
+    cut.stop()
+    expect_remnant_to_stay(cut, strips)
+  }
+}
+
 test "a cut stops any move, and clears cloth that's been whipped over the bolt" {
   set_time_limit(240s)
   var seller = after_move(:fling, 0.3)
