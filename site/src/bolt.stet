@@ -86,6 +86,9 @@ pub fn Bolt.gathers_a_strip(self, wound: StripCount) -> Bool { @facing(wound) < 
 // The tail slips off a bare board once it has come round to the front.
 pub fn Bolt.drops_the_tail(self, wound: StripCount) -> Bool { wound == 0 and @facing(0) > 0.8 }
 
+// Flops count up to zero, where the tail lies on top of the board. Another would tip it off.
+pub fn Bolt.is_on_last_face(self) -> Bool { @flops >= 0 }
+
 // If cloth that's lying on the bolt stops strips from coming off or going on, the bolt has to wait.
 pub fn Bolt.is_snagged(self, wound: StripCount) -> Bool {
   if @spin > 0.0 { @facing(wound) > 1.7 } else { @facing(wound) < -1.7 }

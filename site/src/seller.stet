@@ -22,10 +22,18 @@ pub type Seller {
   pub readonly stall: Stall = Stall(),
   pub readonly move: Move? = :present,
   pub readonly is_at_rest: Bool = false,
+
+  // Whether the bolt has been left to her since she began to lay it out.
+  is_minding_bolt: Bool = true,
   steps: Int = 0,
   last_seen: List<Vector> = [],
   tug_way: Vector = Vector {},
 }
+  // She minds a bolt while she lays it out, and until the player takes hold or asks for a move.
+  claim if @move == :present { @is_minding_bolt }
+  claim every pub method except [start, hand_over] {
+    if old @is_minding_bolt { @is_minding_bolt }
+  }
 
 pub fn Seller.new() -> Seller { Seller {} }
 
@@ -41,7 +49,7 @@ pub fn Seller.can_make(self, move: Move) -> Bool {
 pub fn Seller.start(edit self, move: Move) {
   if not @can_make(move) { return }
   @stop()
-  @move = move
+  (@move, @is_minding_bolt) = (move, move == :present)
 }
 
 pub fn Seller.stop(edit self) {
@@ -92,6 +100,7 @@ fn Seller.wake(edit self) {
 // She leaves off whatever she's doing when the player takes hold.
 pub fn Seller.hand_over(edit self, joint: Size) {
   @stop()
+  @is_minding_bolt = false
   @stall.pinch(joint)
 }
 
@@ -100,13 +109,13 @@ pub fn Seller.guide_hand(edit self, target: Vector) {
 }
 
 pub fn Seller.step(edit self) {
-  // Laying a bolt out never drops cloth off its board.
-  claim if old @move == :present and (old self).stall.is_attached() { @stall.is_attached() }
+  // Laying a bolt out never drops cloth off its board, and nor does setting it down and leaving it.
+  claim if old @is_minding_bolt and (old self).stall.is_attached() { @stall.is_attached() }
 
   if @is_at_rest { return }
   if @needs_presenting() { @start(:present) }
   if @move is some(move) and @stall.has_bolt() and not @carry_on(move) { @stop() }
-  @stall.step()
+  @stall.step(keeps_tail: @is_minding_bolt)
   @steps += 1
   if @steps % (steps_per_second / 2) == 0 { @look_for_rest() }
 }
@@ -116,6 +125,7 @@ fn Seller.needs_presenting(self) -> Bool {
   @move is none
     and @stall.hand is none
     and @stall.wound() > 0
+    and not @stall.bolt.is_on_last_face()
     and @stall.attached_strips() < presented_strips / 2
 }
 
@@ -132,13 +142,17 @@ fn Seller.look_for_rest(edit self) {
 fn Seller.carry_on(edit self, move: Move) -> Bool {
   seconds = F64(@steps) / F64(steps_per_second)
   match move {
-    :present => @turn_bolt(steady_feed) and @stall.attached_strips() < presented_strips
+    :present => @turn_bolt(steady_feed) and not @is_laid_out()
     :lower => @turn_bolt(steady_feed)
     :wind_back => @turn_bolt(-steady_feed) and @stall.attached_strips() > presented_strips
     :fling => @fling(seconds)
     :snap => @snap(seconds)
     :tug => @tug(seconds)
   }
+}
+
+fn Seller.is_laid_out(self) -> Bool {
+  @stall.attached_strips() >= presented_strips or @stall.bolt.is_on_last_face()
 }
 
 fn Seller.turn_bolt(edit self, feed: F64) -> Bool {

@@ -467,7 +467,8 @@ fn expect_clean_cut(take seller: Seller) {
   watch(edit seller, 5.0)
   expect before.points.size.all_below(at => seller.stall.place(at).y > stage.ground - 150.0)
   expect seller.move is none
-  expect 13 <= seller.stall.attached_strips() <= 54 or seller.stall.wound() == 0
+  left = before.stock.wound[seller.stall.chosen]
+  expect min(left, 13) <= seller.stall.attached_strips() <= 54
 
   // The print carries on from where it was cut, and the cut cloth stays off the bolt.
   (bolt, joints) = (seller.stall.chosen, seller.stall.cloth.stock.joints)

@@ -338,7 +338,9 @@ fn Stall.clear_counter(self, edit moving: Motion) -> Bool {
 // Whether the chosen bolt is at the lip, and ready to be turned.
 pub fn Stall.has_bolt(self) -> Bool { @arrival.is_over() and not @is_sweeping() }
 
-pub fn Stall.step(edit self) {
+pub fn Stall.step(edit self, keeps_tail: Bool = false) {
+  claim if keeps_tail and (old self).is_attached() { @is_attached() }
+
   // The gauge stays up for as long as a layer is over the pinch.
   claim if (old self).hand is some(held)
       and held.joint < old @cloth.points.size
@@ -348,7 +350,7 @@ pub fn Stall.step(edit self) {
   }
 
   is_covered = @hand is some(holding) and @is_covered(holding.joint)
-  @pass_strips()
+  @pass_strips(keeps_tail)
   @drive_bolt()
   var moving = @begin_motion()
   @pull_by_hand(edit moving, is_covered)
@@ -366,7 +368,8 @@ pub fn Stall.step(edit self) {
 }
 
 // Moves a strip between the bolt and the loose cloth, if the bolt has turned far enough.
-fn Stall.pass_strips(edit self) {
+fn Stall.pass_strips(edit self, keeps_tail: Bool) {
+  claim if keeps_tail and (old self).is_attached() { @is_attached() }
   claim every at in 0..@cloth.points.size { not has_slid(old @cloth, @cloth, at) }
   claim if old @hand is some(held) and held.joint < @cloth.points.size {
     identical(@hand, old @hand)
@@ -381,7 +384,7 @@ fn Stall.pass_strips(edit self) {
     _ = @cloth.unwind(point_at(@bolt.root(wound - 1)), core: core_of(@bolt, wound - 1, @arrival))
   } else if @bolt.gathers_a_strip(wound) and wound < stock.strips_per_bolt {
     _ = @cloth.rewind(core: core_of(@bolt, wound + 1, @arrival))
-  } else if @bolt.drops_the_tail(wound) {
+  } else if @bolt.drops_the_tail(wound) and not keeps_tail {
     @cloth.cut()
   }
 

@@ -206,6 +206,15 @@ test "a pull on the free end turns the bolt, and the end's own weight doesn't" {
   expect stall.wound() <= 216 - 60
 }
 
+test "a tail that's kept stays on its board, however far that's turned, until it's let go" {
+  set_time_limit(120s)
+  var stall = Stall { feed: 0.6 }
+  for _ in 0..9 * stage.steps_per_second { stall.step(keeps_tail: true) }
+  expect stall.attached_strips() == 216 and stall.bolt.drops_the_tail(0)
+  stall.step()
+  expect not stall.is_attached()
+}
+
 // Lays out lengths of cloth through these places. The last is the end of the chosen bolt.
 fn laid_through(lengths: [List<Vector>], others_from: BoltId = 1) -> Stall {
   var stall = Stall()
