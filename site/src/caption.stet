@@ -38,7 +38,7 @@ fn advice(stall: Stall) -> Literal {
     }
   }
 
-  if stall.cloth.stock.wound.all(wound => wound == 0) {
+  if stall.is_bare() and stall.cloth.stock.wound.all(wound => wound == 0) {
     if stall.cloth.points.is_empty() { return "Every inch is sold. Start over for a new day." }
     return if stall.cloth.stock.sold.is_empty() {
       "All four bolts are on the mat. Rummage in the pile, or start over."
@@ -47,7 +47,7 @@ fn advice(stall: Stall) -> Literal {
     }
   }
 
-  if stall.wound() == 0 {
+  if stall.is_bare() {
     if stall.cloth.points.is_empty() { return "That board is bare. Take another bolt." }
     return "That board is bare. Take another bolt, or tug a fold."
   }

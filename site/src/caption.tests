@@ -68,3 +68,17 @@ test "whichever fold is pulled, and however, the note follows what it has done i
 
   expect notes.has(in_the_way) and notes.has(gives) and notes.has(holds)
 }
+
+test "the last bolt's cloth isn't said to be on the mat while its tail is on the board" {
+  set_time_limit(120s)
+  var seller = Seller()
+  for bolt in 0..4 {
+    seller.take_bolt(bolt)
+    seller.start(:lower)
+    while seller.stall.wound() > 0 { seller.step() }
+  }
+
+  expect advice(seller.stall) == "Pinch a buried fold by its pale edge, and tug."
+  while seller.stall.is_attached() { seller.step() }
+  expect advice(seller.stall).starts_with("All four bolts are on the mat.")
+}

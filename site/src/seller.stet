@@ -39,7 +39,7 @@ pub fn Seller.new() -> Seller { Seller {} }
 
 pub fn Seller.can_make(self, move: Move) -> Bool {
   match move {
-    :present | :lower => @stall.is_attached() or @stall.wound() > 0
+    :present | :lower => not @stall.is_bare()
     :fling | :snap => @stall.has_bolt() and @stall.free_end() is not none
     :tug => @stall.has_pile()
     :wind_back => @stall.attached_strips() > presented_strips + 16

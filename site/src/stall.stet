@@ -101,6 +101,7 @@ pub fn Stall.new() -> Stall { Stall {} }
 
 pub fn Stall.wound(self) -> StripCount { @cloth.stock.wound[@chosen] }
 pub fn Stall.is_attached(self) -> Bool { @cloth.stock.open is not none }
+pub fn Stall.is_bare(self) -> Bool { @wound() == 0 and not @is_attached() }
 pub fn Stall.pose(self) -> Pose { @bolt.pose(@wound()).shifted(@arrival.shift()) }
 pub fn Stall.place(self, joint: Size) -> Vector { place_of(@cloth.points[joint]) }
 

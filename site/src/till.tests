@@ -100,6 +100,22 @@ test "a drag goes on through the sale of other cloth, and ends with the sale of 
   expect figure(tab, "Measure").starts_with(if is_on_sold { "0 yd 27 in" } else { "1 yd" })
 }
 
+test "a remnant that's all out is still measured, and its board isn't bare until it's lowered off" {
+  set_time_limit(240s)
+  var twins = Twins()
+  twins.lower_to(210)
+  twins.cut()
+  tab = twins.tab
+  tab.click("Sell")
+  expect money(tab) == ("3,000 F", "138 in") and count(tab, 0) == "0 wound + 6 out + 210 sold"
+  expect figure(tab, "Measure") == "0 yd 6 in" and not tab.is_disabled("Cut")
+  expect note(tab) == "Take hold of the cloth. Pull it, flick it or let it down."
+  tab.click("Lower")
+  wait(2s)
+  expect count(tab, 0) == "0 wound + 6 out + 210 sold" and tab.is_disabled("Cut")
+  expect note(tab) == "That board is bare. Take another bolt, or tug a fold."
+}
+
 // Sends everyone off, and returns what they wanted.
 fn eight_orders(tab: BrowserTab) -> List<Text> {
   List.filled_by(8, at => {
