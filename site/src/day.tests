@@ -209,6 +209,32 @@ test "210 strips are sold, and the last 6 stay with their bolt" {
   expect game.trader.stall.wound() + game.trader.stall.attached_strips() == 6
 }
 
+test "151 strips of the fourth bolt are sold, though its new end hangs above them" {
+  set_time_limit(120s)
+  var game = opened(each(Finish.stiff, Finish.washed))
+  game.cut_and_sell(77)
+  expect game.today.order == Order { bolt: 3, yards: 4 }
+  game.trader.take_bolt(3)
+  game.play(each(0.0, 3.0))
+  game.cut_and_sell(151)
+  (wound, out, sold) = game.counts(3)
+  expect game.figures() == (9000, 12) and game.today.buyer == 3 and (wound + out, sold) == (65, 151)
+}
+
+test "cloth that the player lowers onto a length stops its sale, until it's wound back" {
+  set_time_limit(120s)
+  var game = opened(each(Finish.stiff, Finish.washed))
+  game.cut(77)
+  game.lower_to(100)
+  game.trader.stop()
+  game.settle()
+  expect game.refusal() == :covered
+  game.trader.start(:wind_back)
+  while game.trader.move is not none { game.trader.step() }
+  game.sell()
+  expect game.figures() == (3000, 5)
+}
+
 test "four whole bolts serve four buyers, and end the day" {
   set_time_limit(120s)
   var game = Game {}, yards = 0, bolts = List<Int>()
