@@ -221,6 +221,56 @@ test "151 strips of the fourth bolt are sold, though its new end hangs above the
   expect game.figures() == (9000, 12) and game.today.buyer == 3 and (wound + out, sold) == (65, 151)
 }
 
+test "any one length from 72 to 215 can be cut and sold, and leaves no other on the mat" {
+  set_time_limit(300s)
+  var lowering = opened(each(Finish.stiff, Finish.washed))
+  shortest = each(72, 120, 168)
+  for strips in shortest..shortest + 48 {
+    lowering.lower_to(strips)
+    var game = copy lowering
+    game.cut_and_sell(strips)
+    expect game.figures() == (3000, strips - 72) and game.cut_sizes().is_empty()
+  }
+}
+
+test "a length that's alone on the mat can be sold, however it was handled and came to be cut" {
+  set_time_limit(300s)
+  var rng = random.new(each(0..40)), game = opened(Finish.all[rng.below(2)])
+  game.lower_to(72 + rng.below(140))
+  if rng.below(2) == 0 {
+    game.trader.start([Move.fling, :snap, :tug][rng.below(3)])
+  } else {
+    game.trader.hand_over(rng.below(72))
+    game.trader.guide_hand(Vector(rng.float() * 1280.0, rng.float() * 680.0))
+  }
+
+  for _ in 0..rng.below(300) {
+    if game.trader.stall.wound() > 0 { game.trader.step() }
+  }
+
+  // A change of bolts cuts a long end off too, and lays another out above it.
+  if rng.below(3) == 0 { game.trader.take_bolt(1) } else { game.trader.cut() }
+  game.settle()
+  if rng.below(2) == 0 { game.trader.take_bolt(2) }
+  game.trader.set_finish(Finish.all[rng.below(2)])
+  game.settle()
+  game.sell()
+  expect game.today.takings() == 3000 and game.cut_sizes().is_empty()
+}
+
+test "a whole day's orders are sold, when each is cut with up to 8 inches to spare" {
+  set_time_limit(300s)
+  seed = each(1..13)
+  var rng = random.new(seed), game = opened(Finish.all[seed % 2], seed: seed)
+  while game.today.order is some(order) {
+    game.trader.take_bolt(order.bolt)
+    game.play(3.0)
+    (wound, out, _) = game.counts(order.bolt)
+    game.cut_and_sell(min(order.strips() + rng.below(9), wound + out))
+    expect game.cut_sizes().is_empty()
+  }
+}
+
 test "cloth that the player lowers onto a length stops its sale, until it's wound back" {
   set_time_limit(120s)
   var game = opened(each(Finish.stiff, Finish.washed))
