@@ -86,7 +86,7 @@ fn plain_dye(tab: BrowserTab, edges: [Edge], pixel: Vector) -> TestColor? {
   dye = try swatch_color(tab, edges, pixel)
   if dye.r + dye.g + dye.b < 200 { return none }
   for nudge in [Vector(1.0, 0.0), Vector(0.7, 0.7), Vector(0.0, 1.0), Vector(-0.7, 0.7)] {
-    for distance in [-2.5, 2.5, -1.0, 1.0] {
+    for distance in [-2.5, 2.5, -1.0, 1.0, -0.5, 0.5] {
       if not is_same_dye(try swatch_color(tab, edges, pixel + nudge * distance), dye) {
         return none
       }
@@ -124,6 +124,7 @@ test "each pixel of cloth shows the nearest layer, in that strip's own slice of 
   twins.take_bolt(1)
   twins.fling()
   twins.take_bolt(2)
+  twins.lower_to(36)
   (tab, shown) = (twins.tab, twins.seller.stall)
   (edges, bolts) = (edges_of(shown), counter.shown_bolts(shown))
   zoom = tab.bounding_box(css(".cloth")).width / 1280.0

@@ -15,6 +15,10 @@ pub type Move = present | fling | snap | lower | wind_back | tug
 // This many strips hang over the counter's edge when a bolt is first laid out.
 const presented_strips = 26
 
+// Above cut cloth she stops at this many, so that the end hangs clear of it. Setting the bolt down
+// may take two back, which still leaves an end to hold.
+const strips_above_cloth = 15
+
 // The stall is at rest once no joint has gone this far in half a second.
 const least_stir = 0.3
 
@@ -152,7 +156,9 @@ fn Seller.carry_on(edit self, move: Move) -> Bool {
 }
 
 fn Seller.is_laid_out(self) -> Bool {
-  @stall.attached_strips() >= presented_strips or @stall.bolt.is_on_last_face()
+  is_mat_empty = @stall.cloth.stock.cut_lengths().is_empty()
+  enough = if is_mat_empty { presented_strips } else { strips_above_cloth }
+  @stall.attached_strips() >= enough or @stall.bolt.is_on_last_face()
 }
 
 fn Seller.turn_bolt(edit self, feed: F64) -> Bool {

@@ -503,7 +503,7 @@ test "every remnant stays with its bolt, however that comes to be laid out" {
     expect_remnant_to_stay(copy cut, strips)
 
     // Over an empty mat, she'd go on to a longer end.
-    sell_first_length(edit cut)
+    sell_last_length(edit cut)
     expect_remnant_to_stay(copy cut, strips)
 
     cut.take_bolt(1)
@@ -516,6 +516,39 @@ test "every remnant stays with its bolt, however that comes to be laid out" {
     cut.hand_over(0)
     cut.stop()
     expect_remnant_to_stay(cut, strips)
+  }
+}
+
+// There's an end to hold, and all of it is more than four inches above a pile of 13.
+fn expect_short_end(take seller: Seller) {
+  left = seller.stall.wound()
+  play(edit seller, 4.0)
+  (stall, out) = (seller.stall, seller.stall.attached_strips())
+  expect seller.move is none and out >= min(left, 13)
+  for at in stall.cloth.points.size - 1 - out..stall.cloth.points.size {
+    expect stall.place(at).y < stage.ground - 170.0
+  }
+}
+
+test "above cut cloth, an end hangs 17 inches clear of the mat, however much is on its bolt" {
+  set_time_limit(300s)
+  var seller = fresh(each(Finish.stiff, Finish.washed))
+  seller.take_bolt(1)
+  lower_until(edit seller, 2)
+  seller.cut()
+  seller.take_bolt(0)
+  expect_short_end(copy seller)
+  for strips in 1..216 {
+    lower_until(edit seller, strips)
+
+    // The scrap is enough to keep the end short, and is quicker to simulate than a pile.
+    var cut = copy seller
+    cut.cut()
+    sell_last_length(edit cut)
+    expect_short_end(copy cut)
+    cut.take_bolt(2)
+    cut.take_bolt(0)
+    expect_short_end(cut)
   }
 }
 
@@ -543,11 +576,21 @@ test "another bolt can be taken while she's still sweeping a cut length off" {
   seller.cut()
   seller.take_bolt(1)
   watch(edit seller, 4.0)
-  expect seller.stall.cloth.stock.unwound(0) == 36 and seller.stall.attached_strips() == 36
+  expect seller.stall.cloth.stock.unwound(0) == 36 and seller.stall.attached_strips() == 21
 }
 
-fn sell_first_length(edit seller: Seller) {
-  (cloth, length) = (seller.stall.cloth, seller.stall.cloth.stock.cut_lengths()[0])
+test "a full bolt is laid out to a yard again once the mat is empty" {
+  var seller = ready()
+  seller.cut()
+  sell_last_length(edit seller)
+  seller.take_bolt(1)
+  play(edit seller, 4.0)
+  expect seller.stall.attached_strips() == 36
+}
+
+fn sell_last_length(edit seller: Seller) {
+  cloth = seller.stall.cloth
+  length = cloth.stock.cut_lengths().last() else panic("nothing has been cut")
   if cover.is_under_another(cloth.stock.joints, cloth.points, length) { panic("it's covered") }
   seller.sell(length)
 }
@@ -558,17 +601,18 @@ test "her move goes on through a sale, unless it's the cloth in her hand that's 
   seller.cut()
   play(edit seller, 3.0)
   move = each(Move.lower, Move.snap)
+  laid_out = seller.stall.attached_strips()
   seller.start(move)
   play(edit seller, 0.05)
-  sell_first_length(edit seller)
+  sell_last_length(edit seller)
   expect seller.move == move and (move == :lower or seller.stall.hand?.joint == 0)
   watch(edit seller, 1.0)
-  expect seller.stall.attached_strips() > 54
+  expect seller.stall.attached_strips() > laid_out + 27
 
   seller = after_move(:lower, 10.0)
   seller.start(each(Move.tug, Move.snap))
   play(edit seller, 0.1)
   expect seller.stall.hand is not none
-  sell_first_length(edit seller)
+  sell_last_length(edit seller)
   expect seller.move is none and seller.stall.hand is none
 }

@@ -35,7 +35,7 @@ test "the measure follows the attached end, and Cut is off while there's none" {
   expect tab.is_disabled("Cut") and tab.attribute("Lower", "aria-pressed") == "false"
   tab.set_frame_rate(30)
   wait(3s)
-  expect figure(tab, "Measure") == "0 yd 27 in" and count(tab, 0) == "112 wound + 104 out"
+  expect figure(tab, "Measure") == "0 yd 15 in" and count(tab, 0) == "124 wound + 92 out"
   expect not tab.is_disabled("Cut")
 }
 
@@ -53,7 +53,7 @@ test "the first buyer turns down a yard and an uncut end, and pays for 77 strips
   expect note(tab) != "Cut it off the bolt first." and is_on_mat(tab)
   tab.click("Sell")
   expect money(tab) == ("3,000 F", "5 in") and order(tab).starts_with("Buyer 2 of 8 wants")
-  expect count(tab, 0) == "112 wound + 27 out + 77 sold" and count(tab, 1) == "216 wound + 0 out"
+  expect count(tab, 0) == "124 wound + 15 out + 77 sold" and count(tab, 1) == "216 wound + 0 out"
   wait(100ms)
   expect not is_on_mat(tab)
 
@@ -97,7 +97,7 @@ test "a drag goes on through the sale of other cloth, and ends with the sale of 
   expect tab.count(css(".holding")) == if is_on_sold { 0 } else { 1 }
   tab.point_at(css(".cloth"), 900.0 * zoom, 200.0 * zoom)
   wait(1s)
-  expect figure(tab, "Measure").starts_with(if is_on_sold { "0 yd 27 in" } else { "1 yd" })
+  expect figure(tab, "Measure").starts_with(if is_on_sold { "0 yd 15 in" } else { "1 yd" })
 }
 
 test "a remnant that's all out is still measured, and its board isn't bare until it's lowered off" {
