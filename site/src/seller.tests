@@ -588,6 +588,32 @@ test "a full bolt is laid out to a yard again once the mat is empty" {
   expect seller.stall.attached_strips() == 36
 }
 
+test "a cut length that's thrown onto the bolt and wound in doesn't stop it for good" {
+  set_time_limit(300s)
+  var rng = random.new(each(0..40)), seller = fresh(Finish.all[rng.below(2)])
+  lower_until(edit seller, 10 + rng.below(30))
+  seller.cut()
+  play(edit seller, 2.0)
+  lower_until(edit seller, 50 + rng.below(60))
+  seller.hand_over(rng.below(4))
+  seller.guide_hand(Vector(700.0, 500.0))
+  play(edit seller, 0.6)
+  seller.guide_hand(Vector(700.0, 100.0 + rng.float() * 150.0))
+  play(edit seller, 0.6)
+  seller.guide_hand(Vector(0.0, 100.0 + rng.float() * 150.0))
+  play(edit seller, 0.15 + rng.float() * 0.3)
+  seller.stop()
+  play(edit seller, rng.float())
+  seller.start(:wind_back)
+  watch(edit seller, 5.0)
+  expect_to_settle(copy seller)
+
+  wound = seller.stall.wound()
+  seller.start(:lower)
+  watch(edit seller, 3.0)
+  expect seller.stall.wound() < wound - 30
+}
+
 fn sell_last_length(edit seller: Seller) {
   cloth = seller.stall.cloth
   length = cloth.stock.cut_lengths().last() else panic("nothing has been cut")
