@@ -29,6 +29,9 @@ const steadying_steps = stage.steps_per_second
 // A sweep takes well under a second, unless the cloth is caught under the bolt.
 const sweeping_steps = 2 * stage.steps_per_second
 
+// This is up and forward, and far harder than a sweep, since the cloth is wedged.
+const flick = Vector(20.0, -10.0) * stage.gravity
+
 // A hand that has gone no further than this has only touched the cloth, and hasn't pulled it.
 const longest_touch = stage.strip_length / 2.0
 
@@ -336,6 +339,18 @@ fn Stall.clear_counter(self, edit moving: Motion) -> Bool {
   is_clear
 }
 
+// A cut length can be wound in under the attached end. She flicks it off a bolt that it has
+// stopped.
+fn Stall.free_bolt(self, edit moving: Motion) {
+  if @hand is not none or not @is_snagged() { return }
+  hem = @free_end() else return
+  for at, place in moving.places[..hem] {
+    if place.y < stage.counter_top and place.x < stage.counter_lip + 4.0 * stage.strip_length {
+      moving.velocities[at] += flick
+    }
+  }
+}
+
 // Whether the chosen bolt is at the lip, and ready to be turned.
 pub fn Stall.has_bolt(self) -> Bool { @arrival.is_over() and not @is_sweeping() }
 
@@ -356,6 +371,7 @@ pub fn Stall.step(edit self, keeps_tail: Bool = false) {
   var moving = @begin_motion()
   @pull_by_hand(edit moving, is_covered)
   is_way_clear = @clear_counter(edit moving)
+  @free_bolt(edit moving)
   weave.fall_through_air(edit moving)
   weave.resist_bending(edit moving, @finish)
   @balance(edit moving)
