@@ -51,6 +51,10 @@ pub type Stock {
   pub readonly wound: [StripCount; bolt_count] = [strips_per_bolt; bolt_count],
   pub readonly joints: List<Joint> = [],
 
+  // Where in its print each bolt's cloth ends, at the board. That only changes when a bare board is
+  // given a length from earlier in the print.
+  pub readonly tails: [StripCount; bolt_count] = [strips_per_bolt; bolt_count],
+
   // The lengths that buyers have taken away.
   pub readonly sold: List<Joint> = [],
 
@@ -61,14 +65,19 @@ pub type Stock {
   claim every bolt in 0..bolt_count {
     @wound[bolt] + strips_from(@joints, bolt) + strips_from(@sold, bolt) == strips_per_bolt
   }
-  // None is lost or sold twice: each strip that has come off is out or sold, just once.
+  claim every bolt in 0..bolt_count { @wound[bolt] <= @tails[bolt] }
+  // None is lost or sold twice: each strip that isn't wound is out or sold, just once.
   claim every strip: Strip {
     copies(@joints, strip) + copies(@sold, strip)
-      == if strip.number < strips_per_bolt - @wound[strip.bolt] { 1 } else { 0 }
+      == if strip.number < strips_per_bolt and not is_wound(self, strip) { 1 } else { 0 }
   }
   // The pattern is in order: a bolt's strips come by their numbers, even across a cut or a sale.
   claim every later in 0..@joints.size {
     every earlier in 0..later { are_in_order(@joints[earlier], @joints[later]) }
+  }
+  // What's out comes before what's still wound.
+  claim every joint in @joints {
+    if joint is :after(strip) { strip.number < @tails[strip.bolt] - @wound[strip.bolt] }
   }
   // A length of cloth begins with a hem, and is an unbroken run of one print.
   claim every at in 0..@joints.size {
@@ -78,9 +87,13 @@ pub type Stock {
   }
   // That print runs on unbroken onto the open bolt.
   claim if @open is some(bolt) {
-    @joints.size > 0 and leads_to(@joints[@joints.size - 1], bolt, strips_per_bolt - @wound[bolt])
+    @joints.size > 0 and leads_to(@joints[@joints.size - 1], bolt, @tails[bolt] - @wound[bolt])
   }
   claim every method except [sell] { @sold == old @sold }
+
+spec fn is_wound(count: Stock, strip: Strip) -> Bool {
+  count.tails[strip.bolt] - count.wound[strip.bolt] <= strip.number < count.tails[strip.bolt]
+}
 
 spec fn copies(joints: [Joint], strip: Strip) -> Int {
   joints.count(joint => joint == :after(strip))
@@ -128,12 +141,12 @@ pub fn Stock.unwind(edit self) -> Bool {
 
   bolt = @open else return false
   if @wound[bolt] == 0 { return false }
-  @joints.push(:after(Strip { bolt, number: strips_per_bolt - @wound[bolt] }))
+  @joints.push(:after(Strip { bolt, number: @tails[bolt] - @wound[bolt] }))
   @wound[bolt] -= 1
   true
 }
 
-// Puts the last strip back on the open bolt. Cloth that has been cut off can't go back.
+// Puts the last strip back on the open bolt. Cloth that has been cut off has to be sewn on.
 pub fn Stock.rewind(edit self) -> Bool {
   claim result == (@open is not none and (old @joints).last() is some(:after(_)))
   claim @open == old @open
@@ -201,6 +214,7 @@ pub spec fn has_sold(before: Stock, after: Stock, length: Length) -> Bool {
     and after.joints == before.joints[..length.hem] + before.joints[end..]
     and after.sold == before.sold + before.joints[length.hem..end]
     and after.wound == before.wound
+    and after.tails == before.tails
     and after.open == before.open
 }
 
@@ -209,6 +223,31 @@ pub fn Stock.sell(edit self, length: Length) {
   claim has_sold(old self, self, length)
 
   @sold.extend(@joints[length.hem..length.end()])
+  @joints.remove_range(length.hem, length.end())
+}
+
+// The length of a print that was cut last, of those that are still out.
+pub fn Stock.last_cut(self, bolt: BoltId) -> Length? {
+  @cut_lengths().last_where(length => length.bolt == bolt)
+}
+
+// The strip that follows a length in its print.
+fn Stock.strip_after(self, length: Length) -> Strip {
+  :after(last) = @joints[length.end() - 1] else panic("a length ends with a strip")
+  Strip { ..last, number: last.number + 1 }
+}
+
+// Whether a seam would break the pattern, because the cloth between the last cut length and its
+// bolt has been sold. A bare board has no pattern to break.
+pub fn Stock.has_gap_after(self, length: Length) -> Bool {
+  is_bare = @wound[length.bolt] == 0 and @open != length.bolt
+  not is_bare and @sold.has(:after(@strip_after(length)))
+}
+
+// Winds the last cut length of a print back on its bolt, which has no end out.
+pub fn Stock.sew_back(edit self, length: Length) {
+  if @wound[length.bolt] == 0 { @tails[length.bolt] = @strip_after(length).number }
+  @wound[length.bolt] += length.strips
   @joints.remove_range(length.hem, length.end())
 }
 
