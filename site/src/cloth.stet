@@ -251,6 +251,12 @@ pub fn Cloth.sell(edit self, length: Length) {
   @points.remove_range(length.hem, length.end())
 }
 
+// Winds a cut length on a bolt that's out of the way. All the other cloth stays where it is.
+pub fn Cloth.sew_back(edit self, length: Length) {
+  @stock.sew_back(length)
+  @points.remove_range(length.hem, length.end())
+}
+
 // A bolt that has gone back to the stack is out of the cloth's way.
 pub fn Cloth.put_bolt_away(edit self) { @core = none }
 

@@ -3,6 +3,7 @@ import random
 import ./friction { Finish }
 import ./seller { Move }
 import ./stage
+import ./stall { Hitch }
 import ./stock { BoltId, Strip }
 import ./vector { Vector }
 
@@ -360,4 +361,147 @@ test "after rough trading, the books add up, the cut cloth is down and the bolt 
       expect (stall.place(at) - stall.place(at - 1)).length().is_near(10.0, 0.3)
     }
   }
+}
+
+// These three wait five seconds, as the cases for Sew back do.
+fn Game.cut_and_wait(edit self, strips: Int) {
+  @lower_to(strips)
+  @trader.cut()
+  @play(5.0)
+}
+
+fn Game.change_to(edit self, bolt: BoltId) {
+  @trader.take_bolt(bolt)
+  @play(5.0)
+}
+
+fn Game.sew(edit self) {
+  expect @trader.can_sew()
+  @trader.sew_back()
+  @play(5.0)
+}
+
+// The reason that Sew back gives. It has to change nothing.
+fn Game.hitch(edit self) -> Hitch {
+  before = copy @trader
+  @trader.sew_back() catch reason {
+    expect @trader == before
+    return reason
+  }
+
+  panic("she has sewn it")
+}
+
+test "63 strips that are too few are sewn back, and then cut and sold as part of 77" {
+  set_time_limit(120s)
+  var game = opened(each(Finish.stiff, Finish.washed))
+  expect not game.trader.can_sew()
+  game.cut_and_wait(63)
+  expect game.refusal() == :lacking
+  game.sew()
+  expect game.counts(0) == (180, 36, 0) and game.trader.stall.attached_strips() == 36
+  expect game.cut_sizes().is_empty() and not game.trader.can_sew()
+  game.cut_and_sell(77)
+  expect game.figures() == (3000, 5)
+}
+
+test "of a 60 and a 50, she sews the 50 back first, and then the 60" {
+  set_time_limit(120s)
+  var game = opened(each(Finish.stiff, Finish.washed))
+  game.cut_and_wait(60)
+  game.cut_and_wait(50)
+  game.sew()
+  expect game.cut_sizes() == [60]
+  expect game.trader.stall.wound() + game.trader.stall.attached_strips() == 156
+  game.sew()
+  expect game.counts(0) == (180, 36, 0)
+}
+
+test "a length that's cut after a sale is sewn back, and the books and the order stay" {
+  set_time_limit(120s)
+  var game = opened(each(Finish.stiff, Finish.washed))
+  game.cut_and_sell(77)
+  game.cut_and_wait(50)
+  game.sew()
+  (wound, out, sold) = game.counts(0)
+  expect game.cut_sizes().is_empty() and (wound + out, sold) == (139, 77)
+  expect game.figures() == (3000, 5) and game.today.buyer == 2
+  expect game.today.order == Order { bolt: 3, yards: 4 }
+  expect game.trader.stall.cloth.stock.joints[1] == :after(Strip { bolt: 0, number: 77 })
+}
+
+test "a whole bolt that has slipped off is sewn back, and is then as good as a fresh one" {
+  set_time_limit(120s)
+  var fresh = opened(each(Finish.stiff, Finish.washed)), game = copy fresh
+  game.trader.start(:lower)
+  while game.trader.stall.is_attached() { game.trader.step() }
+  expect game.counts(0) == (0, 216, 0)
+  game.play(each(0.0, 5.0))
+  game.sew()
+  expect game.counts(0) == (180, 36, 0)
+
+  move = each(Move.fling, Move.lower)
+  game.trader.start(move)
+  fresh.trader.start(move)
+  game.play(2.0)
+  fresh.play(2.0)
+  expect game.counts(0).1 > 80 and game.counts(0) == fresh.counts(0)
+}
+
+test "a length that's under another bolt's is sewn back once that one has been" {
+  set_time_limit(120s)
+  var game = opened(each(Finish.stiff, Finish.washed))
+  game.cut_and_wait(77)
+  game.change_to(1)
+  expect not game.trader.can_sew()
+  game.cut_and_wait(100)
+  game.change_to(0)
+  expect game.hitch() == :covered
+  for bolt in [1, 0] {
+    game.change_to(bolt)
+    game.sew()
+  }
+
+  expect game.counts(0) == (180, 36, 0) and game.counts(1) == (216, 0, 0)
+}
+
+test "she doesn't sew across cloth that has been sold, and the length can still be sold" {
+  set_time_limit(120s)
+  var game = opened(each(Finish.stiff, Finish.washed))
+  game.cut_and_wait(63)
+  game.cut_and_sell(77)
+  expect game.trader.can_sew() and game.hitch() == :unmatched
+  expect orders.length_for(game.trader.stall.cloth, Order { bolt: 0, yards: 1 })?.strips == 63
+
+  // Cover is the reason that's given, where both would do.
+  game.lower_to(60)
+  expect game.hitch() == :covered and game.trader.move == :lower
+}
+
+test "she doesn't sew a length that her own end is over, until that's wound back" {
+  set_time_limit(120s)
+  var game = opened(each(Finish.stiff, Finish.washed))
+  game.cut_and_wait(63)
+  game.lower_to(100)
+  expect game.hitch() == :covered
+  game.trader.start(:wind_back)
+  game.settle()
+  game.sew()
+  expect game.counts(0) == (180, 36, 0)
+}
+
+test "she doesn't pass over a covered length for an earlier one that's free" {
+  set_time_limit(120s)
+  var game = two_lengths()
+  game.drag(0, [Vector(700.0, 480.0), Vector(390.0, 540.0), Vector(390.0, 590.0)])
+  expect game.hitch() == :covered
+}
+
+test "later buyers may ask for all of a bolt that has been sewn together" {
+  set_time_limit(120s)
+  var game = Game {}
+  game.cut_and_wait(108)
+  expect not orders.is_in_stock(game.trader.stall, Order { bolt: 0, yards: 4 })
+  game.sew()
+  expect orders.is_in_stock(game.trader.stall, Order { bolt: 0, yards: 4 })
 }

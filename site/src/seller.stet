@@ -6,7 +6,7 @@ import ./bolt { steady_feed }
 import ./cover
 import ./friction { Finish }
 import ./stage { steps_per_second }
-import ./stall { Stall }
+import ./stall { Hitch, Stall }
 import ./stock { BoltId, Length }
 import ./vector { Vector }
 
@@ -76,6 +76,16 @@ pub fn Seller.cut(edit self) {
   if not @can_cut() { return }
   @stop()
   @stall.cut()
+  @start(:present)
+}
+
+pub fn Seller.can_sew(self) -> Bool { @stall.last_cut() is not none }
+
+pub fn Seller.sew_back(edit self) fails Hitch {
+  length = @stall.last_cut() else return
+  if @stall.hitch(length) is some(hitch) { fail hitch }
+  @stop()
+  @stall.sew_back(length)
   @start(:present)
 }
 

@@ -35,6 +35,9 @@ const flick = Vector(20.0, -10.0) * stage.gravity
 // A hand that has gone no further than this has only touched the cloth, and hasn't pulled it.
 const longest_touch = stage.strip_length / 2.0
 
+// Why a length can't be sewn back.
+pub type Hitch = covered | unmatched
+
 pub type Stall {
   pub readonly cloth: Cloth =
     Cloth(core: core_of(Bolt(stock.strips_per_bolt), stock.strips_per_bolt, Arrival {})),
@@ -204,13 +207,16 @@ fn Stall.can_tuck_end(self) -> Bool {
     }
   }
 
-  (joints, strips) = (@cloth.stock.joints, @attached_strips())
-  if strips > longest_tucked_end { return false }
-  for strip in joints.size - strips..joints.size {
-    if cover.has_other_length_over(joints, @cloth.points, strip) { return false }
+  @attached_strips() <= longest_tucked_end and not @is_end_covered()
+}
+
+fn Stall.is_end_covered(self) -> Bool {
+  joints = @cloth.stock.joints
+  for strip in joints.size - @attached_strips()..joints.size {
+    if cover.has_other_length_over(joints, @cloth.points, strip) { return true }
   }
 
-  true
+  false
 }
 
 // Puts the bolt away and fetches another. An end that can't be tucked back is cut off, and stays in
@@ -301,10 +307,40 @@ pub fn Stall.sell(edit self, length: Length) {
   }
 
   @cloth.sell(length)
+  @forget(length)
+  @hand = @hand?.without(length)
+}
+
+// Drops the speeds and forces of a length that has left the mat.
+fn Stall.forget(edit self, length: Length) {
   @velocities.remove_range(length.hem, length.end())
   @tensions.remove_range(length.hem, length.end())
   @touching = @touching.filter_map(contact => contact.without(length))
-  @hand = @hand?.without(length)
+}
+
+pub fn Stall.last_cut(self) -> Length? { @cloth.stock.last_cut(@chosen) }
+
+// The first thing that keeps the chosen bolt's last cut length from being sewn back, if any does.
+pub fn Stall.hitch(self, length: Length) -> Hitch? {
+  if cover.is_under_another(@cloth.stock.joints, @cloth.points, length) or @is_end_covered() {
+    return :covered
+  }
+
+  if @cloth.stock.has_gap_after(length) { :unmatched } else { none }
+}
+
+// Winds the attached end and a cut length on the chosen bolt. That's done at the stack, where the
+// bolt has room to grow, so she then has to fetch it.
+pub fn Stall.sew_back(edit self, length: Length) {
+  @cloth.put_bolt_away()
+  @cloth.rewind_all()
+  @cloth.cut()
+  @cloth.sew_back(length)
+  wound = @cloth.stock.wound
+  (@bolt, @sweeping_left) = (Bolt(wound[@chosen]), 0)
+  @arrival = Arrival { progress: 0.0, stack_height: stack_height(wound, @chosen) }
+  @forget(length)
+  @fit_joints()
 }
 
 fn stack_height(counts: [StripCount], chosen: BoltId) -> F64 {
