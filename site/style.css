@@ -83,7 +83,7 @@ hgroup p { margin: 0; font-size: 0.85rem; color: #cfc6e6 }
 
 .till { display: flex; flex-wrap: wrap; align-items: center; justify-content: space-between; gap: 6px 16px }
 .till .row { --gap: 8px }
-.order { display: flex; flex: 1 1 16rem; align-items: center; gap: 8px }
+.order { display: flex; flex: 1 1 13rem; align-items: center; gap: 8px }
 .order .swatch { width: 34px; height: 34px }
 .order p { display: grid; margin: 0; line-height: 1.2 }
 .order small { font-size: 0.75rem; color: #cfc6e6 }
@@ -141,6 +141,8 @@ hgroup p { margin: 0; font-size: 0.85rem; color: #cfc6e6 }
   .caption { top: 6px; right: 6px; padding: 3px 8px; font-size: 0.72rem }
   .scene { aspect-ratio: 880 / 680 }
   .moves .row, .moves .segmented, .moves button, .till > *, .till button { flex: auto }
+  .till .row { --gap: 4px }
+  .till .row button { padding-inline: 4px }
   .figures { justify-content: space-between }
   .moves .row button { min-width: 30% }
   .scene > canvas, .buyers { left: calc(-100% * 193 / 880); width: calc(100% * 1280 / 880) }

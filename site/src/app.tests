@@ -272,6 +272,21 @@ test "on a phone, the buyer hides nothing that's been flung, and the keyboard ca
   expect tab.is_visible("Buyer 3 of 8 wants") and not tab.overflows_horizontally(css("html"))
 }
 
+test "Sew back is beside Cut at any width, and the keyboard reaches it on a phone" {
+  set_time_limit(120s)
+  tab = opened()
+  for width in [1280, 897, 577, 576, 390, 320] {
+    tab.resize(width, 640)
+    (cut, sew) = (tab.bounding_box("Cut"), tab.bounding_box("Sew back"))
+    expect sew.y == cut.y and 0.0 < sew.x - (cut.x + cut.width) <= 8.5
+    expect sew.x + sew.width <= F64(width) and not tab.overflows_horizontally(css("html"))
+  }
+
+  press_by_keyboard(tab, "Cut", "enter")
+  press_by_keyboard(tab, "Sew back", "space")
+  expect counts(tab, 0) == (216, 0)
+}
+
 fn point(tab: BrowserTab, x: F64, y: F64) {
   tab.point_at(css(".cloth"), x * scale(tab), y * scale(tab))
 }

@@ -1,14 +1,14 @@
-// The note in the picture's corner: what to try next, how a tug is going, or why there's no sale.
+// The note in the picture's corner: what to try next, how a tug is going, or why there's no sale
+// or no seam.
 import ./friction { Tug }
 import ./hand { hardest_pull_grams }
-import ./market
-import ./orders { Order, Refusal }
+import ./market { Reason }
 import ./stall { Stall }
 
 pub view Caption() {
   live tug = market.trader.stall.tug()
-  live words = if market.refusal is some(reason) and market.today.order is some(order) {
-    explanation(reason, order, market.designs[order.bolt].motif.title)
+  live words = if market.refusal is some(reason) {
+    explanation(reason)
   } else {
     "{advice(market.trader.stall)}"
   }
@@ -19,11 +19,15 @@ pub view Caption() {
   </div>
 }
 
-fn explanation(reason: Refusal, order: Order, print_name: Str) -> Text {
+fn explanation(reason: Reason) -> Text {
   match reason {
-    :covered => "It's under other cloth. Pull it free."
-    :uncut => "Cut it off the bolt first."
-    :lacking => "She wants {order.amount()} of {print_name}."
+    :no_sale(:covered) | :no_seam(:covered) => "It's under other cloth. Pull it free."
+    :no_seam(:unmatched) => "The print wouldn't match. The cloth between is sold."
+    :no_sale(:uncut) => "Cut it off the bolt first."
+    :no_sale(:lacking) => {
+      order = market.today.order else panic("a buyer's reason goes when she does")
+      "She wants {order.amount()} of {market.designs[order.bolt].motif.title}."
+    }
   }
 }
 

@@ -15,7 +15,7 @@ pub fn Twins.new() -> Twins {
   twins
 }
 
-fn Twins.settle(edit self) {
+pub fn Twins.settle(edit self) {
   var steps = 0
   while not @seller.is_at_rest {
     @seller.step()
@@ -75,6 +75,12 @@ pub fn Twins.cut(edit self) {
   @tab.click("Cut")
   @seller.cut()
   @tab.set_frame_rate(30)
+  @settle()
+}
+
+pub fn Twins.sew_back(edit self) {
+  @tab.click("Sew back")
+  @seller.sew_back() catch _ { panic("she hasn't sewn it") }
   @settle()
 }
 

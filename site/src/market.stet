@@ -6,6 +6,7 @@ import ./picking
 import ./prints
 import ./seller { Move, Seller }
 import ./stage
+import ./stall { Hitch }
 import ./stock { BoltId }
 import ./vector { Vector }
 
@@ -20,8 +21,10 @@ pub var today = Day()
 pub var seed: Seed = 4
 pub live designs = prints.from_seed(@seed)
 
-// Why Sell has just made no sale.
-pub var refusal: Refusal? = none
+// Why Sell or Sew back has just done nothing.
+pub type Reason = no_sale(Refusal) | no_seam(Hitch)
+
+pub var refusal: Reason? = none
 
 // A buyer who's still walking off, with the print that she's carrying.
 pub data Departure { key buyer: BuyerNumber, bought: BoltId? }
@@ -59,17 +62,26 @@ pub fn cut() {
   @refusal = none
 }
 
+pub fn sew_back() {
+  @trader.sew_back() catch hitch {
+    explain(:no_seam(hitch))
+    return
+  }
+
+  @refusal = none
+}
+
 pub fn sell() {
   gone = Departure { buyer: @today.buyer, bought: @today.order?.bolt else return }
   @today.sell(edit @trader, @seed) catch reason {
-    explain(reason)
+    explain(:no_sale(reason))
     return
   }
 
   see_off(gone)
 }
 
-action explain(reason: Refusal) {
+action explain(reason: Reason) {
   restart if running
 
   @refusal = reason

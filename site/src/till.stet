@@ -1,4 +1,4 @@
-// The row under the picture, where cloth is measured, cut and sold.
+// The row under the picture, where cloth is measured, cut, sewn back and sold.
 import icons { Icon }
 
 import ./controls { Swatch }
@@ -25,6 +25,9 @@ pub view Till() {
     <div class="row" role="group" aria-label="Selling">
       <button disabled={not market.trader.can_cut()} on.click={market.cut()}>
         <Icon name={icons.scissors}/>"Cut"
+      </button>
+      <button disabled={not market.trader.can_sew()} on.click={market.sew_back()}>
+        <Icon name={icons.spool}/>"Sew back"
       </button>
       <button disabled={@is_closed} on.click={market.sell()}>
         <Icon name={icons.hand_coins}/>"Sell"

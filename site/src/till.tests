@@ -15,10 +15,10 @@ fn order(tab: BrowserTab) -> Text { tab.texts(css(".order p")).join("") }
 fn note(tab: BrowserTab) -> Text { tab.texts(css(".caption p")).join("") }
 fn money(tab: BrowserTab) -> (Text, Text) { (figure(tab, "Takings"), figure(tab, "Given away")) }
 
-// What Sell says. It mustn't change a figure.
-fn refused(tab: BrowserTab) -> Text {
+// What Sell or Sew back says. It mustn't change a figure.
+fn refused(tab: BrowserTab, button: Str = "Sell") -> Text {
   before = tab.texts(css(".till, .count"))
-  tab.click("Sell")
+  tab.click(button)
   expect tab.texts(css(".till, .count")) == before
   note(tab)
 }
@@ -199,4 +199,96 @@ test "four whole bolts end the day with nothing unsold" {
   expect order(tab)
     == "The day is over. 4 buyers served, {takings} F taken, {given} inches given, 0 inches unsold."
   expect tab.is_disabled("Sell") and note(tab) == "Every inch is sold. Start over for a new day."
+}
+
+test "Sew back mends a cut that was too short, and the buyer then pays for a longer one" {
+  set_time_limit(240s)
+  var twins = Twins()
+  if each(false, true) { twins.wash() }
+  tab = twins.tab
+  expect tab.is_disabled("Sew back")
+  twins.lower_to(63)
+  twins.cut()
+  expect refused(tab) == "She wants 2 yards of Disques." and is_on_mat(tab)
+  tab.click("Sew back")
+  expect count(tab, 0) == "216 wound + 0 out" and tab.is_disabled("Sew back")
+  expect note(tab) == "Take hold of the cloth. Pull it, flick it or let it down."
+  wait(100ms)
+  expect not is_on_mat(tab)
+  twins.seller.sew_back()
+  twins.settle()
+  expect count(tab, 0) == "180 wound + 36 out" and figure(tab, "Measure") == "1 yd 0 in"
+  expect order(tab) == "Buyer 1 of 8 wants 2 yards of Disques" and money(tab) == ("0 F", "0 in")
+
+  twins.lower_to(77)
+  twins.cut()
+  tab.click("Sell")
+  expect money(tab) == ("3,000 F", "5 in")
+}
+
+test "Sew back works once the day is over, and leaves the summary as it was" {
+  set_time_limit(240s)
+  var twins = Twins()
+  if each(false, true) { twins.wash() }
+  twins.lower_to(63)
+  twins.cut()
+  _ = eight_orders(twins.tab)
+  twins.sew_back()
+  expect count(twins.tab, 0) == "180 wound + 36 out"
+  expect order(twins.tab)
+    == "The day is over. 0 buyers served, 0 F taken, 0 inches given, 864 inches unsold."
+}
+
+test "Sew back is for the chosen print, and says when that's covered, with or without a buyer" {
+  set_time_limit(240s)
+  tab = open_tab("/")
+  tab.set_frame_rate(30)
+  wait(2s)
+  tab.click("Cut")
+  expect not tab.is_disabled("Sew back")
+  tab.click(css(".bolt:nth-child(2)"))
+  expect tab.is_disabled("Sew back")
+  tab.click("Lower")
+  wait(3s)
+  tab.click(css(".bolt:nth-child(1)"))
+  expect refused(tab, button: "Sew back") == "It's under other cloth. Pull it free."
+  _ = eight_orders(tab)
+  expect tab.count(css(".refusal")) == 0
+  expect refused(tab, button: "Sew back") == "It's under other cloth. Pull it free."
+}
+
+test "Sew back says when the cloth between is sold, for as long as Sell would" {
+  set_time_limit(240s)
+  var twins = Twins()
+  tab = twins.tab
+  for strips in [63, 77] {
+    twins.lower_to(strips)
+    twins.cut()
+  }
+
+  tab.click("Sell")
+  unmatched = "The print wouldn't match. The cloth between is sold."
+  expect refused(tab, button: "Sew back") == unmatched
+  wait(5900ms)
+  expect note(tab) == unmatched
+  wait(200ms)
+  expect note(tab) != unmatched
+  for button in ["Not today", "Cut"] {
+    expect refused(tab, button: "Sew back") == unmatched
+    tab.click(button)
+    expect note(tab) != unmatched and money(tab) == ("3,000 F", "5 in")
+  }
+}
+
+test "Sew back takes the cloth out of the player's hand" {
+  set_time_limit(240s)
+  var twins = Twins()
+  twins.cut()
+  tab = twins.tab
+  held = twins.seller.stall.place(0) * (tab.bounding_box(css(".cloth")).width / 1280.0)
+  tab.point_at(css(".cloth"), held.x, held.y)
+  tab.pointer_down()
+  expect tab.count(css(".holding")) == 1
+  tab.press_in("Sew back", "enter")
+  expect tab.count(css(".holding")) == 0 and count(tab, 0) == "216 wound + 0 out"
 }
