@@ -2,7 +2,7 @@
 // which is what lets the print be seen.
 import ./stage
 import ./stall { Stall }
-import ./stock { BoltId, Joint, Strip, strips_per_bolt, strips_per_yard }
+import ./stock { BoltId, Joint, Strip, StripCount, strips_per_yard }
 import ./vector { Vector }
 
 // From the near selvedge to the far one.
@@ -47,8 +47,8 @@ pub fn yard_marks(stall: Stall) -> List<Vector> {
   marks
 }
 
-// The strips of a bolt's outer turn that face the viewer.
-pub fn wound_panels(bolt: BoltId, spiral: [Vector]) -> List<Panel> {
+// The strips of a bolt's outer turn that face the viewer. The tail is where its print ends.
+pub fn wound_panels(bolt: BoltId, tail: StripCount, spiral: [Vector]) -> List<Panel> {
   wound = spiral.size - 1
   var panels = List<Panel>(), turned = 0.0
   for inside in reverse 0..wound {
@@ -58,7 +58,7 @@ pub fn wound_panels(bolt: BoltId, spiral: [Vector]) -> List<Panel> {
       spiral[inside],
       spiral[max(inside - 1, 0)],
     ]
-    strip = Strip { bolt, number: strips_per_bolt - inside - 1 }
+    strip = Strip { bolt, number: tail - inside - 1 }
     (along, next) = (places[2] - places[1], places[3] - places[2])
     if along.turned().dot(depth) > 0.0 { panels.push(panel(strip, places, Crowd { cells: [] })) }
     turned += along.cross(next).atan2(along.dot(next)).abs()

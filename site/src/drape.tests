@@ -8,7 +8,7 @@ test "the print runs on unbroken from the loose cloth onto the bolt" {
 
   spiral = shown.bolt.spiral(shown.wound())
   expect (loose[out - 1].end - spiral[shown.wound()]).length() < 1.0
-  wound = wound_panels(0, spiral)
+  wound = wound_panels(0, 216, spiral)
   expect wound.size > 8
   for panel in wound {
     expect panel.start == spiral[shown.wound() - (panel.strip.number - out)]

@@ -10,6 +10,7 @@ import ./fabric { Fabric }
 import ./hiding { Showing }
 import ./stage { counter_lip, counter_top, slab_thickness }
 import ./stall { Stall }
+import ./stock { StripCount }
 import ./vector { Vector }
 
 pub data Picture { pen: Pen, zoom: F64, fabrics: [Fabric] }
@@ -30,7 +31,7 @@ pub fn Picture.paint(self, stall: Stall, hand_offset: Vector) {
       @paint_panels(in_view.filter(showing => is_behind(showing.panel, pose)))
     }
 
-    @paint_bolt_side(shown)
+    @paint_bolt_side(shown, stall.cloth.stock.tails[shown.id])
   }
 
   @paint_panels(in_view.filter(showing => not is_behind(showing.panel, pose)))
@@ -113,12 +114,12 @@ fn Picture.paint_slab_edge(self) {
   brush.line(@pen, left, lip, "#96562a", slab_thickness - 3.0)
 }
 
-fn Picture.paint_bolt_side(self, shown: ShownBolt) {
+fn Picture.paint_bolt_side(self, shown: ShownBolt, tail: StripCount) {
   (back, front, length) = (shown.back, shown.front, depth * 0.98)
   brush.path(@pen, [back, front, front + length, back + length, back])
   brush.stroke(@pen, "#8a6a3e", 2.0 * bare_radius - 3.0)
   brush.stroke(@pen, "#d9bf8b", 2.0 * bare_radius - 5.5)
   brush.fill(@pen, "#d9bf8b")
-  @paint_panels(drape.wound_panels(shown.id, shown.spiral)
+  @paint_panels(drape.wound_panels(shown.id, tail, shown.spiral)
     .map(panel => Showing { panel, share: 1.0 }))
 }

@@ -22,7 +22,7 @@ fn edges_of(shown: Stall) -> List<Edge> {
 
   for bolt in counter.shown_bolts(shown) {
     for inside in 0..bolt.spiral.size - 1 {
-      strip = Strip { bolt: bolt.id, number: 215 - inside }
+      strip = Strip { bolt: bolt.id, number: shown.cloth.stock.tails[bolt.id] - 1 - inside }
       edges.push(Edge { strip, start: bolt.spiral[inside + 1], end: bolt.spiral[inside] })
     }
   }
@@ -213,4 +213,36 @@ test "with 77 strips out, the pale edge has a mark at one yard and at two, and n
   })
 
   expect marked == [36, 72]
+}
+
+// The discs come every 9 strips. The 139 that are sold are no multiple of that, so the wrong slices
+// would show.
+test "a length that's sewn on a bare board is painted in its own slices of the print" {
+  set_time_limit(240s)
+  var twins = Twins()
+  twins.lower_to(77)
+  twins.cut()
+  twins.lower()
+  twins.tab.click("Sell")
+  twins.seller.sell(twins.seller.stall.last_cut() else panic("the rest has slipped off"))
+  twins.sew_back()
+
+  // This winds the end back too, and leaves the bolt on top of the stack, with nothing over it.
+  twins.take_bolt(1)
+  (tab, shown) = (twins.tab, twins.seller.stall)
+  (edges, bolts) = (edges_of(shown), counter.shown_bolts(shown))
+  numbers = edges.filter(edge => edge.strip.bolt == 0).map(edge => Int(edge.strip.number))
+  expect numbers.sorted() == List.filled_by(77, number => number)
+
+  zoom = tab.bounding_box(css(".cloth")).width / 1280.0
+  var on_board = 0
+  for x in 20..340 by 3 {
+    for y in 40..200 by 3 {
+      pixel = Vector(F64(x), F64(y))
+      if not check_pixel(tab, edges, bolts, pixel, zoom) { continue }
+      if spots_behind(edges, pixel)[0].strip.bolt == 0 { on_board += 1 }
+    }
+  }
+
+  expect on_board >= 20
 }
