@@ -231,6 +231,12 @@ pub fn Cloth.rewind_all(edit self) {
     @stock.joints.last() == Joint.hem
   }
 
+  claim every bolt in 0..stock.bolt_count {
+    @stock.wound[bolt]
+      == (old @stock.wound)[bolt]
+        + if @stock.open == bolt { old @points.size - @points.size } else { 0 }
+  }
+
   while @rewind() {}
 }
 
@@ -239,6 +245,25 @@ pub fn Cloth.cut(edit self) {
 
   @stock.cut()
   @points.truncate(@stock.joints.size)
+}
+
+// Puts the attached end back on a bolt that's out of the way, and leaves nothing of it on the mat.
+pub fn Cloth.take_in_end(edit self) {
+  proved require @core is none and @stock.open is not none
+  spec joints = old @stock.joints
+  claim @core is none and @stock.open is none and @stock.sold == old @stock.sold
+  claim @points.size < joints.size
+    and joints[@points.size] == :hem
+    and every at in @points.size + 1..joints.size { joints[at] != :hem }
+  claim @points == (old @points)[..@points.size] and @stock.joints == joints[..@points.size]
+  claim every bolt in 0..stock.bolt_count {
+    @stock.wound[bolt]
+      == (old @stock.wound)[bolt]
+        + if old @stock.open == bolt { joints.size - @points.size - 1 } else { 0 }
+  }
+
+  @rewind_all()
+  @cut()
 }
 
 // Takes a cut length away. All the other cloth stays where it is.
@@ -253,6 +278,10 @@ pub fn Cloth.sell(edit self, length: Length) {
 
 // Winds a cut length on a bolt that's out of the way. All the other cloth stays where it is.
 pub fn Cloth.sew_back(edit self, length: Length) {
+  proved require @core is none and @stock.open is none
+  proved require stock.is_last_cut(@stock, length) and not @stock.has_gap_after(length)
+  claim @points == (old @points)[..length.hem] + (old @points)[length.end()..]
+
   @stock.sew_back(length)
   @points.remove_range(length.hem, length.end())
 }

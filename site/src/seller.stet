@@ -82,6 +82,17 @@ pub fn Seller.cut(edit self) {
 pub fn Seller.can_sew(self) -> Bool { @stall.last_cut() is not none }
 
 pub fn Seller.sew_back(edit self) fails Hitch {
+  spec was = old @stall
+
+  // The last length is sewn back whole, from under no other, or else nothing changes.
+  claim if succeeds and was.last_cut() is some(length) {
+    stall.is_free_to_sew(was, length) and stall.has_sewn(was, @stall, length)
+  } else {
+    identical(self, old self)
+  }
+
+  claim fails == (was.last_cut() is some(length) and was.hitch(length) is not none)
+
   length = @stall.last_cut() else return
   if @stall.hitch(length) is some(hitch) { fail hitch }
   @stop()

@@ -226,9 +226,45 @@ pub fn Stock.sell(edit self, length: Length) {
   @joints.remove_range(length.hem, length.end())
 }
 
+// Whether all of this print that comes after a cut length is still part of its bolt.
+pub spec fn is_last_cut(count: Stock, length: Length) -> Bool {
+  is_cut_length(count, length) and every at in length.end()..count.joints.size {
+    not is_from(count.joints[at], length.bolt) or is_on_open_end(count, at)
+  }
+}
+
+spec fn is_on_open_end(count: Stock, joint: Int) -> Bool {
+  count.open is not none
+    and every at in 0..count.joints.size { at < joint or count.joints[at] != :hem }
+}
+
 // The length of a print that was cut last, of those that are still out.
 pub fn Stock.last_cut(self, bolt: BoltId) -> Length? {
-  @cut_lengths().last_where(length => length.bolt == bolt)
+  claim if result is some(length) { length.bolt == bolt and is_last_cut(self, length) }
+  claim every other: Length {
+    if other.bolt == bolt and is_cut_length(self, other) {
+      result is some(length) and other.hem <= length.hem
+    }
+  }
+
+  cut_off = if @open is none {
+    @joints.size
+  } else {
+    try @joints.find_last_where(joint => joint is :hem)
+  }
+
+  last =
+    try @joints[..cut_off].find_last_where(joint => joint is :after(strip) and strip.bolt == bolt)
+  var hem = last
+  while @joints[hem] is not :hem {
+    invariant hem <= last and every at in hem..=last {
+      is_from(@joints[at], bolt) or (at == hem and @joints[at] == :hem)
+    }
+
+    hem -= 1
+  }
+
+  Length { hem, strips: last - hem, bolt }
 }
 
 // The strip that follows a length in its print.
@@ -246,9 +282,59 @@ pub fn Stock.has_gap_after(self, length: Length) -> Bool {
 
 // Winds the last cut length of a print back on its bolt, which has no end out.
 pub fn Stock.sew_back(edit self, length: Length) {
+  proved require @open is none and is_last_cut(self, length) and not @has_gap_after(length)
+  claim @joints == (old @joints)[..length.hem] + (old @joints)[length.end()..] and @open is none
+  claim every bolt in 0..bolt_count {
+    @wound[bolt] == (old @wound)[bolt] + if bolt == length.bolt { length.strips } else { 0 }
+  }
+
+  spec sewn = @joints[length.hem + 1..length.end()]
+  spec beyond = @strip_after(length)
+  proof runs_up_to(self, length, length.hem + 1)
+  proof leads_to_bolt(self, length)
+  prove @joints == @joints[..length.hem] + [Joint.hem] + sewn + @joints[length.end()..]
+  prove every bolt in 0..bolt_count {
+    strips_from(sewn, bolt) == if bolt == length.bolt { length.strips } else { 0 }
+  }
+
+  prove every strip: Strip {
+    (copies(sewn, strip) > 0)
+      == (strip.bolt == length.bolt
+        and beyond.number - length.strips <= strip.number < beyond.number)
+  } by {
+    if strip.bolt == length.bolt and beyond.number - length.strips <= strip.number < beyond.number {
+      prove sewn[length.strips - (beyond.number - strip.number)] == :after(strip)
+    }
+  }
+
   if @wound[length.bolt] == 0 { @tails[length.bolt] = @strip_after(length).number }
   @wound[length.bolt] += length.strips
   @joints.remove_range(length.hem, length.end())
+}
+
+// A length's strips are numbered one after another, from this joint on.
+proof fn runs_up_to(count: Stock, length: Length, from: Size) {
+  require is_cut_length(count, length) and length.hem < from < length.end()
+  claim every at in from..length.end() {
+    count.joints[at] is :after(strip)
+      and strip.number == count.strip_after(length).number - (length.end() - at)
+  }
+
+  decreases length.end() - from
+
+  if from + 1 < length.end() { runs_up_to(count, length, from + 1) }
+}
+
+// The strip that follows the last cut length isn't out. So unless it's sold, it's the bolt's free
+// end.
+proof fn leads_to_bolt(count: Stock, length: Length) {
+  require count.open is none and is_last_cut(count, length) and not count.has_gap_after(length)
+  claim count.wound[length.bolt] == 0
+    or count.strip_after(length).number == count.tails[length.bolt] - count.wound[length.bolt]
+
+  beyond = count.strip_after(length)
+  prove every at in 0..count.joints.size { count.joints[at] != :after(beyond) }
+  prove copies(count.joints, beyond) == 0
 }
 
 // These count the strips themselves, so the page's three figures come from three places.
