@@ -256,13 +256,7 @@ pub fn Stock.last_cut(self, bolt: BoltId) -> Length? {
   last =
     try @joints[..cut_off].find_last_where(joint => joint is :after(strip) and strip.bolt == bolt)
   var hem = last
-  while @joints[hem] is not :hem {
-    invariant hem <= last and every at in hem..=last {
-      is_from(@joints[at], bolt) or (at == hem and @joints[at] == :hem)
-    }
-
-    hem -= 1
-  }
+  while @joints[hem] is not :hem { hem -= 1 }
 
   Length { hem, strips: last - hem, bolt }
 }
@@ -331,10 +325,6 @@ proof fn leads_to_bolt(count: Stock, length: Length) {
   require count.open is none and is_last_cut(count, length) and not count.has_gap_after(length)
   claim count.wound[length.bolt] == 0
     or count.strip_after(length).number == count.tails[length.bolt] - count.wound[length.bolt]
-
-  beyond = count.strip_after(length)
-  prove every at in 0..count.joints.size { count.joints[at] != :after(beyond) }
-  prove copies(count.joints, beyond) == 0
 }
 
 // These count the strips themselves, so the page's three figures come from three places.
