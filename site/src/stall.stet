@@ -248,7 +248,10 @@ pub fn Stall.take_bolt(edit self, next: BoltId) {
     cover.is_uncovered(old @cloth.stock.joints, old @cloth.points, strip)
   }
 
+  // Cutting takes away no more than a bare hem.
+  spec tucked = @cloth.points.size
   @cloth.cut()
+  prove every at in @cloth.points.size..tucked { (old @cloth.stock.joints)[at] == :hem }
   wound = @cloth.stock.wound
   (@chosen, @bolt, @sweeping_left) = (next, Bolt(wound[next]), 0)
   @arrival = Arrival { progress: 0.0, stack_height: stack_height(wound, next) }

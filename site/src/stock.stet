@@ -257,7 +257,6 @@ pub fn Stock.last_cut(self, bolt: BoltId) -> Length? {
     try @joints[..cut_off].find_last_where(joint => joint is :after(strip) and strip.bolt == bolt)
   var hem = last
   while @joints[hem] is not :hem { hem -= 1 }
-
   Length { hem, strips: last - hem, bolt }
 }
 
@@ -282,6 +281,7 @@ pub fn Stock.sew_back(edit self, length: Length) {
     @wound[bolt] == (old @wound)[bolt] + if bolt == length.bolt { length.strips } else { 0 }
   }
 
+  // The strips that leave the mat are just those that the bolt gains.
   spec sewn = @joints[length.hem + 1..length.end()]
   spec beyond = @strip_after(length)
   proof runs_up_to(self, length, length.hem + 1)
