@@ -505,3 +505,35 @@ test "later buyers may ask for all of a bolt that has been sewn together" {
   game.sew()
   expect orders.is_in_stock(game.trader.stall, Order { bolt: 0, yards: 4 })
 }
+
+test "any one length from 1 to 216 is sewn back, and its bolt is laid out to a yard again" {
+  set_time_limit(300s)
+  var lowering = Game {}
+  lowering.trader.set_finish(each(Finish.stiff, Finish.washed))
+  shortest = each(1, 55, 109, 163)
+  for strips in shortest..shortest + 54 {
+    lowering.lower_to(strips)
+    var game = copy lowering
+    game.cut_and_wait(strips)
+    game.sew()
+    expect game.counts(0) == (180, 36, 0)
+  }
+}
+
+test "all four bolts are sewn back from one pile, from the top down" {
+  set_time_limit(300s)
+  var game = opened(each(Finish.stiff, Finish.washed))
+  for bolt in 0..4 {
+    game.trader.take_bolt(bolt)
+    game.trader.start(:lower)
+    game.play(10.0)
+  }
+
+  expect game.cut_sizes() == [216, 216, 216, 216]
+  for bolt in reverse 0..4 {
+    game.change_to(bolt)
+    game.sew()
+  }
+
+  expect game.trader.stall.cloth.stock.wound == [180, 216, 216, 216]
+}
