@@ -309,6 +309,47 @@ test "dragging the cloth pulls it off the bolt, and it falls when it's let go" {
   expect tab.attribute(bolt_button(2), "aria-pressed") == "true"
 }
 
+// Presses, moves straight to another point of the stage, and lets go after half a second.
+fn drag_and_hold(tab: BrowserTab, from: Vector, to: Vector) {
+  point(tab, from.x, from.y)
+  tab.pointer_down()
+  point(tab, to.x, to.y)
+  wait(500ms)
+  expect tab.count(css(".holding")) == 1
+  tab.pointer_up()
+  wait(2s)
+}
+
+test "a press on top of a full bolt that moves a pixel unwinds nothing" {
+  set_time_limit(240s)
+  var twins = Twins()
+  if each(false, true) { twins.wash() }
+  for place in [Vector(310.0, 268.0), Vector(380.0, 234.0), Vector(440.0, 217.0)] {
+    drag_and_hold(twins.tab, place, place + Vector(0.0, 1.0))
+    expect counts(twins.tab, 0) == (180, 36)
+  }
+}
+
+test "from the top of the bolt, a drag backward draws no cloth, and one forward does" {
+  set_time_limit(240s)
+  tab = Twins().tab
+  (top, far) = (Vector(310.0, 268.0), Vector(800.0, 200.0))
+  drag_and_hold(tab, top, Vector(290.0, 268.0))
+  expect counts(tab, 0).1 <= 38
+
+  tab.click("Start over")
+  wait(5s)
+  point(tab, top.x, top.y)
+  tab.pointer_down()
+  for tenths in 1..=10 {
+    place = top.toward(far, F64(tenths) / 10.0)
+    point(tab, place.x, place.y)
+    wait(100ms)
+  }
+
+  expect counts(tab, 0).1 > 50
+}
+
 test "the cloth can be dragged straight after typing a number for the prints" {
   set_time_limit(120s)
   tab = opened()

@@ -292,3 +292,34 @@ test "Sew back takes the cloth out of the player's hand" {
   tab.press_in("Sew back", "enter")
   expect tab.count(css(".holding")) == 0 and count(tab, 0) == "216 wound + 0 out"
 }
+
+test "a press on a remnant that moves a pixel leaves it on its board, and the sale goes ahead" {
+  set_time_limit(480s)
+  var twins = Twins()
+  twins.tab.resize(390, 844)
+  twins.lower_to(196)
+  twins.cut()
+  (tab, is_finger) = (twins.tab, each(false, true))
+  if not is_finger { tab.resize(1280, 800) }
+  zoom = tab.bounding_box(css(".cloth")).width / 1280.0
+  (x, y) = (336.0 * zoom, 297.0 * zoom)
+  for time in [500ms, 3s] {
+    if is_finger {
+      tab.finger_down(css(".cloth"), x, y)
+      tab.finger_move(css(".cloth"), x, y + 1.0)
+    } else {
+      tab.point_at(css(".cloth"), x, y)
+      tab.pointer_down()
+      tab.point_at(css(".cloth"), x, y + 1.0)
+    }
+
+    wait(time)
+    expect tab.count(css(".holding")) == 1
+    if is_finger { tab.finger_up() } else { tab.pointer_up() }
+    wait(2s)
+    expect figure(tab, "Measure") == "0 yd 20 in"
+  }
+
+  tab.click("Sell")
+  expect money(tab) == ("3,000 F", "124 in")
+}
