@@ -75,6 +75,14 @@ pub fn Bolt.new(wound: StripCount) -> Bolt {
 
 pub fn Bolt.angle(self) -> F64 { F64(@flops) * pi + @tilt }
 
+pub fn Bolt.is_flat(self) -> Bool { @tilt <= 0.01 }
+
+// A bolt that's running on is flat too, for an instant, each time that it slaps down. One that has
+// just been fetched may still have strips to come off its top face.
+pub fn Bolt.has_settled(self, wound: StripCount) -> Bool {
+  @is_flat() and @spin.abs() < 0.001 and not @frees_a_strip(wound)
+}
+
 fn Bolt.facing(self, wound: StripCount) -> F64 { @angle() + seats[wound].facing }
 
 pub fn Bolt.frees_a_strip(self, wound: StripCount) -> Bool {

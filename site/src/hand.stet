@@ -15,6 +15,9 @@ const steadiness = 0.9
 const eagerness = 0.12
 const top_speed = 3.0
 
+// A hand that's sent no further than this has only touched the cloth, and hasn't pulled it.
+const longest_touch = stage.strip_length / 2.0
+
 // A fold is the pinched length of cloth, for this many strips each way. It's buried if a layer lies
 // over the pinch, or if other cloth weighs on the middle of it.
 const fold_reach = 14
@@ -60,6 +63,10 @@ pub fn Hand.new(
 // The same hold on the same cloth, once a length has been taken away, unless it was on that length.
 pub fn Hand.without(self, gone: Length) -> Hand? {
   Hand { ..self, joint: try gone.renumbered(@joint) }
+}
+
+pub fn Hand.is_touch(self, target: Vector) -> Bool {
+  (target - @pinched_at).length() <= longest_touch
 }
 
 fn is_in_fold(joint: Size, pinch: Size, joints: [Joint], reach: Int) -> Bool {

@@ -29,14 +29,21 @@ pub type Seller {
 
   // Whether the bolt has been left to her since she began to lay it out.
   is_minding_bolt: Bool = true,
+
+  // Whether she's holding a settled bolt still, because its cloth has only been touched.
+  is_holding_bolt: Bool = false,
   steps: Int = 0,
   last_seen: List<Vector> = [],
   tug_way: Vector = Vector {},
 }
-  // She minds a bolt while she lays it out, and until the player takes hold or asks for a move.
+  // She minds a bolt while she lays it out, and until the player pulls or asks for a move.
   claim if @move == :present { @is_minding_bolt }
-  claim every pub method except [start, hand_over] {
+  claim every pub method except [start, guide_hand] {
     if old @is_minding_bolt { @is_minding_bolt }
+  }
+  // She holds a bolt until the player pulls, or gives her something else to do with it.
+  claim every pub method except [start, guide_hand, take_bolt, cut, sew_back] {
+    if old @is_holding_bolt { @is_holding_bolt }
   }
 
 pub fn Seller.new() -> Seller { Seller {} }
@@ -53,7 +60,7 @@ pub fn Seller.can_make(self, move: Move) -> Bool {
 pub fn Seller.start(edit self, move: Move) {
   if not @can_make(move) { return }
   @stop()
-  (@move, @is_minding_bolt) = (move, move == :present)
+  (@move, @is_minding_bolt, @is_holding_bolt) = (move, move == :present, false)
 }
 
 pub fn Seller.stop(edit self) {
@@ -67,6 +74,12 @@ pub fn Seller.take_bolt(edit self, bolt: BoltId) {
   if bolt == @stall.chosen { return }
   @stop()
   @stall.take_bolt(bolt)
+  @lay_out()
+}
+
+// A bare board has nothing to lay out, but she still stops holding it.
+fn Seller.lay_out(edit self) {
+  @is_holding_bolt = false
   @start(:present)
 }
 
@@ -76,7 +89,7 @@ pub fn Seller.cut(edit self) {
   if not @can_cut() { return }
   @stop()
   @stall.cut()
-  @start(:present)
+  @lay_out()
 }
 
 pub fn Seller.can_sew(self) -> Bool { @stall.last_cut() is not none }
@@ -97,7 +110,7 @@ pub fn Seller.sew_back(edit self) fails Hitch {
   if @stall.hitch(length) is some(hitch) { fail hitch }
   @stop()
   @stall.sew_back(length)
-  @start(:present)
+  @lay_out()
 }
 
 // Her move goes on through a sale, unless she had hold of the length that's gone.
@@ -124,23 +137,39 @@ fn Seller.wake(edit self) {
 
 // She leaves off whatever she's doing when the player takes hold.
 pub fn Seller.hand_over(edit self, joint: Size) {
+  claim if old @is_at_rest { @is_holding_bolt }
+
+  has_settled = @move is none and @stall.is_attached() and @stall.bolt.has_settled(@stall.wound())
+  if @is_at_rest or has_settled { @is_holding_bolt = true }
   @stop()
-  @is_minding_bolt = false
   @stall.pinch(joint)
 }
 
 pub fn Seller.guide_hand(edit self, target: Vector) {
-  if @move is none { @stall.move_hand(target) }
+  // Half an inch or less doesn't take the bolt from her.
+  claim if old @stall.hand is some(held) and (target - held.pinched_at).length() <= 5.0 {
+    @is_minding_bolt == old @is_minding_bolt and @is_holding_bolt == old @is_holding_bolt
+  }
+
+  if @move is not none { return }
+  if @stall.hand is some(holding) and not holding.is_touch(target) {
+    (@is_minding_bolt, @is_holding_bolt) = (false, false)
+  }
+
+  @stall.move_hand(target)
 }
 
 pub fn Seller.step(edit self) {
   // Laying a bolt out never drops cloth off its board, and nor does setting it down and leaving it.
   claim if old @is_minding_bolt and (old self).stall.is_attached() { @stall.is_attached() }
 
+  // Nothing comes off a bolt that she's holding, however long that goes on.
+  claim if old @is_holding_bolt { identical(@stall.cloth.stock, old @stall.cloth.stock) }
+
   if @is_at_rest { return }
   if @needs_presenting() { @start(:present) }
   if @move is some(move) and @stall.has_bolt() and not @carry_on(move) { @stop() }
-  @stall.step(keeps_tail: @is_minding_bolt)
+  @stall.step(keeps_tail: @is_minding_bolt, holds_bolt: @is_holding_bolt)
   @steps += 1
   if @steps % (steps_per_second / 2) == 0 { @look_for_rest() }
 }
@@ -149,6 +178,7 @@ pub fn Seller.step(edit self) {
 fn Seller.needs_presenting(self) -> Bool {
   @move is none
     and @stall.hand is none
+    and not @is_holding_bolt
     and @stall.wound() > 0
     and not @stall.bolt.is_on_last_face()
     and @stall.attached_strips() < presented_strips / 2
@@ -156,8 +186,10 @@ fn Seller.needs_presenting(self) -> Bool {
 
 fn Seller.look_for_rest(edit self) {
   before = replace(edit @last_seen, @stall.cloth.points.map(stage.place_of))
-  is_busy =
-    @move is not none or @stall.hand is not none or @stall.bolt.tilt > 0.01 or not @stall.has_bolt()
+  is_busy = @move is not none
+    or @stall.hand is not none
+    or not @stall.bolt.is_flat()
+    or not @stall.has_bolt()
   @is_at_rest = not is_busy
     and before.size == @last_seen.size
     and before.size.all_below(at => (before[at] - @last_seen[at]).length() < least_stir)

@@ -67,8 +67,10 @@ pub fn rounded(place: Vector, core: Vector, radius: F64) -> Clearing {
   Clearing { normal: (place - core).unit(), distance: (place - core).length() - radius }
 }
 
-// The nearest place that a hand can take the cloth to, which is never behind the counter.
-pub fn within_reach(place: Vector) -> Vector {
-  left = if place.y < counter_top + slab_thickness { counter_lip } else { counter_side }
+// The nearest place that a hand can go on to. Over the counter it goes back no further than the
+// lip, or than it already is if it has taken hold behind that.
+pub fn within_reach(place: Vector, from: Vector) -> Vector {
+  is_over_counter = place.y < counter_top + slab_thickness
+  left = if is_over_counter { from.x.clamp(counter_side, counter_lip) } else { counter_side }
   Vector(place.x.clamp(left, mat_end), place.y.clamp(0.0, ground))
 }

@@ -32,9 +32,6 @@ const sweeping_steps = 2 * stage.steps_per_second
 // This is up and forward, and far harder than a sweep, since the cloth is wedged.
 const flick = Vector(20.0, -10.0) * stage.gravity
 
-// A hand that has gone no further than this has only touched the cloth, and hasn't pulled it.
-const longest_touch = stage.strip_length / 2.0
-
 // Why a length can't be sewn back.
 pub type Hitch = covered | unmatched
 
@@ -161,16 +158,15 @@ pub fn Stall.pinch(edit self, joint: Size) {
 }
 
 pub fn Stall.move_hand(edit self, target: Vector) {
-  if edit @hand is some(holding) { holding.target = stage.within_reach(target) }
+  if edit @hand is some(holding) { holding.target = stage.within_reach(target, holding.target) }
   if @draws_from_bolt(target) { @steadying_left = 0 }
 }
 
-// This goes by where the hand is asked to go, since the nearest place in reach may be further.
 fn Stall.draws_from_bolt(self, target: Vector) -> Bool {
   holding = @hand else return false
   @is_attached()
     and stock.is_one_length(@cloth.stock.joints, holding.joint, @cloth.points.size - 1)
-    and (target - holding.pinched_at).length() > longest_touch
+    and not holding.is_touch(target)
 }
 
 // A bolt that's let go while it turns can be kept flopping by the weight of its own cloth. So the
@@ -429,8 +425,9 @@ fn Stall.free_bolt(self, edit moving: Motion) {
 // Whether the chosen bolt is at the lip, and ready to be turned.
 pub fn Stall.has_bolt(self) -> Bool { @arrival.is_over() and not @is_sweeping() }
 
-pub fn Stall.step(edit self, keeps_tail: Bool = false) {
+pub fn Stall.step(edit self, keeps_tail: Bool = false, holds_bolt: Bool = false) {
   claim if keeps_tail and (old self).is_attached() { @is_attached() }
+  claim if holds_bolt { identical(@cloth.stock, old @cloth.stock) }
 
   // The gauge stays up for as long as a layer is over the pinch.
   claim if (old self).hand is some(held)
@@ -441,9 +438,9 @@ pub fn Stall.step(edit self, keeps_tail: Bool = false) {
   }
 
   is_covered = @hand is some(holding) and @is_covered(holding.joint)
-  @pass_strips(keeps_tail)
+  if not holds_bolt { @pass_strips(keeps_tail) }
   @drive_bolt()
-  var moving = @begin_motion()
+  var moving = @begin_motion(is_bolt_fixed: holds_bolt or @is_snagged())
   @pull_by_hand(edit moving, is_covered)
   is_way_clear = @clear_counter(edit moving)
   @free_bolt(edit moving)
@@ -514,14 +511,13 @@ fn Stall.drive_bolt(edit self) {
   }
 }
 
-fn Stall.begin_motion(self) -> Motion {
-  is_snagged = @is_snagged()
+fn Stall.begin_motion(self, is_bolt_fixed: Bool) -> Motion {
   Motion {
     places: @cloth.points.map(place_of),
     velocities: @velocities,
     woven: @cloth.stock.joints.map(joint => joint is not :hem),
-    spin: if is_snagged { 0.0 } else { @bolt.spin },
-    give: if is_snagged or @feed is not none or @steadying_left > 0 or not @has_bolt() {
+    spin: if is_bolt_fixed { 0.0 } else { @bolt.spin },
+    give: if is_bolt_fixed or @feed is not none or @steadying_left > 0 or not @has_bolt() {
       0.0
     } else {
       1.0 / bolt.inertia(@wound())

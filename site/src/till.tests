@@ -299,11 +299,11 @@ test "a press on a remnant that moves a pixel leaves it on its board, and the sa
   twins.tab.resize(390, 844)
   twins.lower_to(196)
   twins.cut()
-  (tab, is_finger) = (twins.tab, each(false, true))
-  if not is_finger { tab.resize(1280, 800) }
-  zoom = tab.bounding_box(css(".cloth")).width / 1280.0
-  (x, y) = (336.0 * zoom, 297.0 * zoom)
-  for time in [500ms, 3s] {
+  tab = twins.tab
+  for (is_finger, time) in [(true, 500ms), (true, 3s), (false, 500ms), (false, 3s)] {
+    if not is_finger { tab.resize(1280, 800) }
+    zoom = tab.bounding_box(css(".cloth")).width / 1280.0
+    (x, y) = (336.0 * zoom, 297.0 * zoom)
     if is_finger {
       tab.finger_down(css(".cloth"), x, y)
       tab.finger_move(css(".cloth"), x, y + 1.0)
