@@ -526,6 +526,48 @@ test "a fold that friction is holding says so, for as long as it's held" {
   expect 30 < gauge(tab).0 < gauge(tab).1
 }
 
+const caught = "The cloth is caught on the bolt. Pull it free, or cut it."
+
+test "after the end is dragged back over the bolt, Wind back and Lower finish, or say why not" {
+  set_time_limit(480s)
+  (up, back) = each(
+    (Vector(500.0, 170.0), Vector(250.0, 260.0)),
+    (Vector(500.0, 130.0), Vector(250.0, 280.0)),
+    (Vector(520.0, 170.0), Vector(250.0, 260.0)),
+  )
+  var twins = Twins()
+  tab = twins.tab
+  tab.resize(1312, 1000)
+  twins.keep_in_step()
+  twins.press("Lower", :lower)
+  twins.play(4)
+  tab.click("Lower")
+  twins.seller.stop()
+  twins.settle()
+  expect scale(tab) == 1.0 and counts(tab, 0) == (166, 50)
+
+  point(tab, 372.0, 634.0)
+  tab.pointer_down()
+  for (place, time) in [(up, 600ms), (back, 900ms)] {
+    point(tab, place.x, place.y)
+    wait(time)
+  }
+
+  tab.pointer_up()
+
+  // A small picture is quicker to paint.
+  tab.resize(390, 844)
+  wait(6s)
+  tab.click("Wind back")
+  expect test_tabs.becomes_true(15s, () => not is_on(tab, "Wind back"))
+  expect counts(tab, 0).1 <= 42 or note(tab) == caught
+  tab.click("Lower")
+  expect test_tabs.becomes_true(20s, () => not is_on(tab, "Lower"))
+  expect counts(tab, 0).1 == 216 or note(tab) == caught
+}
+
+fn is_on(tab: BrowserTab, button: Str) -> Bool { tab.attribute(button, "aria-pressed") == "true" }
+
 // How much redder than green the hanging cloth is, on the whole.
 fn redness(tab: BrowserTab) -> Int {
   zoom = scale(tab)
