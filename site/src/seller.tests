@@ -824,3 +824,84 @@ test "wherever cloth is pinched and taken, a drag backward never sends the hand 
     }
   }
 }
+
+// Lowers or winds back until the move is off, and returns whether she finished it. If she didn't,
+// she has to have given up just five seconds after the bolt last got any further.
+fn finishes(edit seller: Seller, move: Move) -> Bool {
+  way = if move == :lower { -1 } else { 1 }
+  var furthest = way * seller.stall.wound(), stuck = 0
+  seller.start(move)
+  if seller.move != move { return true }
+  while seller.move == move {
+    expect stuck < 2400
+    arrival = seller.stall.arrival.progress
+    seller.step()
+    stuck += 1
+    if way * seller.stall.wound() > furthest or seller.stall.arrival.progress != arrival {
+      (furthest, stuck) = (max(furthest, way * seller.stall.wound()), 0)
+    }
+  }
+
+  if seller.stall.is_bare() or (move == :wind_back and seller.stall.attached_strips() <= 26) {
+    return true
+  }
+
+  expect stuck == 2400
+  var left = copy seller
+  watch(edit left, 20.0)
+  expect left.is_at_rest and left.move is none
+  false
+}
+
+test "she nearly always winds back and lowers an end that has been dragged back over its bolt" {
+  set_time_limit(480s)
+  var rng = random.new(29), unfinished = 0
+  for _ in 0..80 {
+    var seller = ready()
+    seller.set_finish(if rng.below(4) == 0 { :washed } else { :stiff })
+    lower_until(edit seller, 45 + rng.below(20))
+    seller.stop()
+    play(edit seller, 3.0)
+    seller.hand_over(0)
+    seller.guide_hand(Vector(480.0 + 60.0 * rng.float(), 120.0 + 70.0 * rng.float()))
+    play(edit seller, 0.6)
+    seller.guide_hand(Vector(250.0, 240.0 + 60.0 * rng.float()))
+    play(edit seller, 0.9)
+    seller.stop()
+    play(edit seller, 3.0)
+    if not finishes(edit seller, :wind_back) { unfinished += 1 }
+    if not finishes(edit seller, :lower) { unfinished += 1 }
+  }
+
+  expect unfinished <= 1
+}
+
+// Cuts, whips the cloth about and throws it at the bolt, for some four seconds.
+fn tangled(seed: Int) -> Seller {
+  var rng = random.new(seed), seller = fresh(Finish.all[rng.below(2)])
+  play(edit seller, 2.0)
+  for _ in 0..12 {
+    count = seller.stall.cloth.points.size
+    match rng.below(10) {
+      0 => seller.cut()
+      1 | 2 | 3 => seller.start([Move.fling, :snap, :wind_back, :wind_back][rng.below(4)])
+      4 | 5 | 6 if count > 0 => seller.hand_over(rng.below(count))
+      else => {}
+    }
+
+    seller.guide_hand(Vector(rng.float() * 800.0, rng.float() * 400.0))
+    play(edit seller, rng.float() * 0.6)
+  }
+
+  seller.stop()
+  seller
+}
+
+// About one tangle in 400 jams the bolt for good. These seeds do.
+const jams = [581, 837, 1115, 1455, 2407]
+
+test "however the cloth is tangled, Lower and Wind back finish, or go off and let the stall rest" {
+  set_time_limit(480s)
+  var seller = tangled(each(each(0..12), jams[each(0..jams.size)]))
+  _ = finishes(edit seller, each(Move.lower, Move.wind_back))
+}
