@@ -568,6 +568,66 @@ test "after the end is dragged back over the bolt, Wind back and Lower finish, o
 
 fn is_on(tab: BrowserTab, button: Str) -> Bool { tab.attribute(button, "aria-pressed") == "true" }
 
+// A small page, five seconds after its bolt has jammed.
+fn given_up() -> BrowserTab {
+  var twins = Twins()
+  tab = twins.tab
+  tab.resize(390, 844)
+  twins.jam()
+  wait(4900ms)
+  expect is_on(tab, "Lower") and note(tab) != caught
+  wait(300ms)
+  expect not is_on(tab, "Lower") and note(tab) == caught and tab.count(css(".refusal")) == 1
+  tab
+}
+
+test "she says for six seconds that the cloth is caught, and again if a second try fails" {
+  set_time_limit(240s)
+  tab = given_up()
+  tab.click(bolt_button(0))
+  wait(5700ms)
+  expect note(tab) == caught
+  wait(300ms)
+  expect note(tab) != caught
+  tab.click("Lower")
+  wait(5100ms)
+  expect not is_on(tab, "Lower") and note(tab) == caught
+}
+
+test "a move, another bolt or a pinch clears that from the note" {
+  set_time_limit(240s)
+  tab = given_up()
+  target = each("Lower", "Snap", bolt_button(1), "")
+  if target == "" {
+    point(tab, 450.0, 240.0)
+    tab.pointer_down()
+  } else {
+    tab.click(target)
+  }
+
+  wait(100ms)
+  expect note(tab) != caught
+}
+
+test "the note never says that a free bolt is caught" {
+  set_time_limit(240s)
+  tab = opened()
+  tab.resize(390, 844)
+  always(
+    () => note(tab) != caught,
+    () => {
+      tab.click("Lower")
+      wait(2s)
+      tab.click("Lower")
+      tab.click("Wind back")
+      expect test_tabs.becomes_true(5s, () => not is_on(tab, "Wind back"))
+      tab.click("Lower")
+      expect test_tabs.becomes_true(10s, () => tab.is_disabled("Lower"))
+      wait(6s)
+    },
+  )
+}
+
 // How much redder than green the hanging cloth is, on the whole.
 fn redness(tab: BrowserTab) -> Int {
   zoom = scale(tab)

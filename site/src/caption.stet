@@ -1,5 +1,5 @@
-// The note in the picture's corner: what to try next, how a tug is going, or why there's no sale
-// or no seam.
+// The note in the picture's corner: what to try next, how a tug is going, or why the seller has
+// refused or given up.
 import ./friction { Tug }
 import ./hand { hardest_pull_grams }
 import ./market { Reason }
@@ -23,6 +23,7 @@ fn explanation(reason: Reason) -> Text {
   match reason {
     :no_sale(:covered) | :no_seam(:covered) => "It's under other cloth. Pull it free."
     :no_seam(:unmatched) => "The print wouldn't match. The cloth between is sold."
+    :caught => "The cloth is caught on the bolt. Pull it free, or cut it."
     :no_sale(:uncut) => "Cut it off the bolt first."
     :no_sale(:lacking) => {
       order = market.today.order else panic("a buyer's reason goes when she does")

@@ -71,6 +71,17 @@ pub fn Twins.lower_to(edit self, strips: Int) {
   expect @seller.stall.attached_strips() == strips
 }
 
+// Whips the end back over the bolt so that it jams, and leaves Lower on.
+pub fn Twins.jam(edit self) {
+  @keep_in_step()
+  for (button, move, tenths) in [("Fling", Move.fling, 6), ("Wind back", :wind_back, 5)] {
+    @press(button, move)
+    @play(tenths)
+  }
+
+  @press("Lower", :lower)
+}
+
 pub fn Twins.cut(edit self) {
   @tab.click("Cut")
   @seller.cut()

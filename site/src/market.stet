@@ -21,8 +21,8 @@ pub var today = Day()
 pub var seed: Seed = 4
 pub live designs = prints.from_seed(@seed)
 
-// Why Sell or Sew back has just done nothing.
-pub type Reason = no_sale(Refusal) | no_seam(Hitch)
+// Why Sell or Sew back has just done nothing, or the seller has given up turning the bolt.
+pub type Reason = no_sale(Refusal) | no_seam(Hitch) | caught
 
 pub var refusal: Reason? = none
 
@@ -45,16 +45,26 @@ pub live hand_offset = if @is_holding { @grip?.offset else Vector {} } else { Ve
 pub fn advance(milliseconds: F64) {
   if @trader.is_at_rest { return }
   @steps_owed += min(milliseconds, longest_frame_ms) * F64(stage.steps_per_second) / 1000.0
+  was_caught = @trader.hold == :caught
   while @steps_owed >= 1.0 {
     @trader.step()
     @steps_owed -= 1.0
   }
+
+  if @trader.hold == :caught and not was_caught { explain(:caught) }
 }
 
-pub fn start(move: Move) { @trader.start(move) }
+pub fn start(move: Move) {
+  @trader.start(move)
+  forget_catch()
+}
+
+fn forget_catch() {
+  if @refusal == :caught and @trader.hold != :caught { @refusal = none }
+}
 
 pub fn toggle(move: Move) {
-  if @trader.move == move { @trader.stop() } else { @trader.start(move) }
+  if @trader.move == move { @trader.stop() } else { start(move) }
 }
 
 pub fn cut() {
@@ -105,7 +115,11 @@ action see_off(gone: Departure) {
   @leaving.clear()
 }
 
-pub fn take_bolt(bolt: BoltId) { @trader.take_bolt(bolt) }
+pub fn take_bolt(bolt: BoltId) {
+  @trader.take_bolt(bolt)
+  forget_catch()
+}
+
 pub fn set_finish(finish: Finish) { @trader.set_finish(finish) }
 pub fn set_seed(chosen: Seed) { @seed = chosen }
 

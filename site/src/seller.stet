@@ -19,6 +19,13 @@ const presented_strips = 26
 // may take two back, which still leaves an end to hold.
 const strips_above_cloth = 15
 
+// She gives up on a bolt that has made no headway for this many steps.
+const patience = 5 * steps_per_second
+
+// Why she's holding a bolt still: it had settled and its cloth has only been touched, or she has
+// given up turning it.
+pub type Hold = touched | caught
+
 // The stall is at rest once no joint has gone this far in half a second.
 const least_stir = 0.3
 
@@ -26,13 +33,15 @@ pub type Seller {
   pub readonly stall: Stall = Stall(),
   pub readonly move: Move? = :present,
   pub readonly is_at_rest: Bool = false,
+  pub readonly hold: Hold? = none,
 
   // Whether the bolt has been left to her since she began to lay it out.
   is_minding_bolt: Bool = true,
-
-  // Whether she's holding a settled bolt still, because its cloth has only been touched.
-  is_holding_bolt: Bool = false,
   steps: Int = 0,
+
+  // What was on the bolt when this move had got furthest with it, and how many steps ago that was.
+  furthest_wound: Int = stock.strips_per_bolt,
+  steps_stuck: Int = 0,
   last_seen: List<Vector> = [],
   tug_way: Vector = Vector {},
 }
@@ -43,8 +52,11 @@ pub type Seller {
   }
   // She holds a bolt until the player pulls, or gives her something else to do with it.
   claim every pub method except [start, guide_hand, take_bolt, cut, sew_back] {
-    if old @is_holding_bolt { @is_holding_bolt }
+    if old @hold is not none { @hold is not none }
   }
+  claim @move is none or (@hold is none and not @is_at_rest)
+  // No move stays on at a bolt that has been stuck for five seconds.
+  claim 0 <= @steps_stuck < 5 * steps_per_second
 
 pub fn Seller.new() -> Seller { Seller {} }
 
@@ -60,12 +72,13 @@ pub fn Seller.can_make(self, move: Move) -> Bool {
 pub fn Seller.start(edit self, move: Move) {
   if not @can_make(move) { return }
   @stop()
-  (@move, @is_minding_bolt, @is_holding_bolt) = (move, move == :present, false)
+  (@move, @is_minding_bolt, @hold) = (move, move == :present, none)
+  @furthest_wound = @stall.wound()
 }
 
 pub fn Seller.stop(edit self) {
   if @move is some(:present | :lower | :wind_back) { @stall.steady_bolt() }
-  (@move, @steps, @is_at_rest) = (none, 0, false)
+  (@move, @steps, @steps_stuck, @is_at_rest) = (none, 0, 0, false)
   @stall.feed = none
   @stall.let_go()
 }
@@ -79,7 +92,7 @@ pub fn Seller.take_bolt(edit self, bolt: BoltId) {
 
 // A bare board has nothing to lay out, but she still stops holding it.
 fn Seller.lay_out(edit self) {
-  @is_holding_bolt = false
+  @hold = none
   @start(:present)
 }
 
@@ -137,23 +150,24 @@ fn Seller.wake(edit self) {
 
 // She leaves off whatever she's doing when the player takes hold.
 pub fn Seller.hand_over(edit self, joint: Size) {
-  claim if old @is_at_rest { @is_holding_bolt }
+  claim if old @is_at_rest { @hold is not none }
 
-  has_settled = @move is none and @stall.is_attached() and @stall.bolt.has_settled(@stall.wound())
-  if @is_at_rest or has_settled { @is_holding_bolt = true }
+  has_settled = @is_at_rest
+    or (@move is none and @stall.is_attached() and @stall.bolt.has_settled(@stall.wound()))
   @stop()
+  if has_settled { @hold = :touched }
   @stall.pinch(joint)
 }
 
 pub fn Seller.guide_hand(edit self, target: Vector) {
   // Half an inch or less doesn't take the bolt from her.
   claim if old @stall.hand is some(held) and (target - held.pinched_at).length() <= 5.0 {
-    @is_minding_bolt == old @is_minding_bolt and @is_holding_bolt == old @is_holding_bolt
+    @is_minding_bolt == old @is_minding_bolt and @hold == old @hold
   }
 
   if @move is not none { return }
   if @stall.hand is some(holding) and not holding.is_touch(target) {
-    (@is_minding_bolt, @is_holding_bolt) = (false, false)
+    (@is_minding_bolt, @hold) = (false, none)
   }
 
   @stall.move_hand(target)
@@ -164,21 +178,49 @@ pub fn Seller.step(edit self) {
   claim if old @is_minding_bolt and (old self).stall.is_attached() { @stall.is_attached() }
 
   // Nothing comes off a bolt that she's holding, however long that goes on.
-  claim if old @is_holding_bolt { identical(@stall.cloth.stock, old @stall.cloth.stock) }
+  claim if old @hold is not none { identical(@stall.cloth.stock, old @stall.cloth.stock) }
+
+  // Each step of Lower or Wind back takes the bolt further than it has been, or counts as stuck.
+  claim if @move is some(:lower | :wind_back) {
+    way = if @move == :lower { -1 } else { 1 }
+    (@furthest_wound == @stall.wound() and (@furthest_wound - old @furthest_wound) * way > 0)
+      or (@furthest_wound == old @furthest_wound
+        and (@steps_stuck == old @steps_stuck + 1 or @stall.arrival != old @stall.arrival))
+  }
 
   if @is_at_rest { return }
   if @needs_presenting() { @start(:present) }
   if @move is some(move) and @stall.has_bolt() and not @carry_on(move) { @stop() }
-  @stall.step(keeps_tail: @is_minding_bolt, holds_bolt: @is_holding_bolt)
+
+  // She shakes a stuck end for half of each second, and lets it fall in between.
+  if @steps_stuck % steps_per_second >= steps_per_second / 2 { @stall.shake_end() }
+  arrival = copy @stall.arrival
+  @stall.step(keeps_tail: @is_minding_bolt, holds_bolt: @hold is not none)
+  if @move is some(:present | :lower | :wind_back) { @watch_bolt(@stall.arrival != arrival) }
   @steps += 1
   if @steps % (steps_per_second / 2) == 0 { @look_for_rest() }
+}
+
+// A bolt that only rocks to and fro makes no headway.
+fn Seller.watch_bolt(edit self, is_arriving: Bool) {
+  wound = @stall.wound()
+  is_further = if @move == :wind_back { wound > @furthest_wound } else { wound < @furthest_wound }
+  if is_further { @furthest_wound = wound }
+  if is_further or is_arriving {
+    @steps_stuck = 0
+  } else if @steps_stuck + 1 < patience {
+    @steps_stuck += 1
+  } else {
+    @stop()
+    @hold = :caught
+  }
 }
 
 // If she was interrupted as she laid a bolt out, there would be no end to take hold of.
 fn Seller.needs_presenting(self) -> Bool {
   @move is none
     and @stall.hand is none
-    and not @is_holding_bolt
+    and @hold is none
     and @stall.wound() > 0
     and not @stall.bolt.is_on_last_face()
     and @stall.attached_strips() < presented_strips / 2
@@ -186,10 +228,8 @@ fn Seller.needs_presenting(self) -> Bool {
 
 fn Seller.look_for_rest(edit self) {
   before = replace(edit @last_seen, @stall.cloth.points.map(stage.place_of))
-  is_busy = @move is not none
-    or @stall.hand is not none
-    or not @stall.bolt.is_flat()
-    or not @stall.has_bolt()
+  is_bolt_still = @hold is not none or (@stall.bolt.is_flat() and @stall.has_bolt())
+  is_busy = @move is not none or @stall.hand is not none or not is_bolt_still
   @is_at_rest = not is_busy
     and before.size == @last_seen.size
     and before.size.all_below(at => (before[at] - @last_seen[at]).length() < least_stir)

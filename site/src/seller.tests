@@ -843,10 +843,11 @@ fn finishes(edit seller: Seller, move: Move) -> Bool {
   }
 
   if seller.stall.is_bare() or (move == :wind_back and seller.stall.attached_strips() <= 26) {
+    expect seller.hold is none
     return true
   }
 
-  expect stuck == 2400
+  expect stuck == 2400 and seller.hold == :caught
   var left = copy seller
   watch(edit left, 20.0)
   expect left.is_at_rest and left.move is none
@@ -904,4 +905,24 @@ test "however the cloth is tangled, Lower and Wind back finish, or go off and le
   set_time_limit(480s)
   var seller = tangled(each(each(0..12), jams[each(0..jams.size)]))
   _ = finishes(edit seller, each(Move.lower, Move.wind_back))
+}
+
+test "a bolt that she has given up on turns again once its end is cut off" {
+  set_time_limit(240s)
+  var seller = tangled(jams[each(0..jams.size)])
+  expect not finishes(edit seller, :lower)
+  seller.cut()
+  watch(edit seller, 5.0)
+  expect finishes(edit seller, :lower)
+}
+
+test "she never gives up on a bolt that's free, even one that's still being fetched" {
+  set_time_limit(240s)
+  var seller = fresh(each(Finish.stiff, Finish.washed))
+  play(edit seller, 3.0)
+  each({}, seller.cut(), seller.take_bolt(1))
+  seller.start(:lower)
+  play(edit seller, 2.0)
+  seller.stop()
+  expect finishes(edit seller, :wind_back) and finishes(edit seller, :lower)
 }

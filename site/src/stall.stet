@@ -32,6 +32,9 @@ const sweeping_steps = 2 * stage.steps_per_second
 // This is up and forward, and far harder than a sweep, since the cloth is wedged.
 const flick = Vector(20.0, -10.0) * stage.gravity
 
+// This is up and back, which lifts the bolt's own end out from under the turn that's winding it in.
+const shake = Vector(-11.0, -22.0) * stage.gravity
+
 // Why a length can't be sewn back.
 pub type Hitch = covered | unmatched
 
@@ -416,10 +419,23 @@ fn Stall.free_bolt(self, edit moving: Motion) {
   if @hand is not none or not @is_snagged() { return }
   hem = @free_end() else return
   for at, place in moving.places[..hem] {
-    if place.y < stage.counter_top and place.x < stage.counter_lip + 4.0 * stage.strip_length {
-      moving.velocities[at] += flick
-    }
+    if is_over_counter(place) { moving.velocities[at] += flick }
   }
+}
+
+// The end can be wound in under itself too. She shakes only the part that's close to the bolt,
+// since the pull of all the rest would stretch a strip that's wedged.
+pub fn Stall.shake_end(edit self) {
+  (pose, root) = (@pose(), @cloth.points.size - 1)
+  for at in root - @attached_strips()..root {
+    place = @place(at)
+    is_close = (place - pose.on_board(place)).length() < pose.radius + 4.0 * stage.strip_length
+    if is_close and is_over_counter(place) { @velocities[at] += shake }
+  }
+}
+
+fn is_over_counter(place: Vector) -> Bool {
+  place.y < stage.counter_top and place.x < stage.counter_lip + 4.0 * stage.strip_length
 }
 
 // Whether the chosen bolt is at the lip, and ready to be turned.
@@ -443,7 +459,7 @@ pub fn Stall.step(edit self, keeps_tail: Bool = false, holds_bolt: Bool = false)
   var moving = @begin_motion(is_bolt_fixed: holds_bolt or @is_snagged())
   @pull_by_hand(edit moving, is_covered)
   is_way_clear = @clear_counter(edit moving)
-  @free_bolt(edit moving)
+  if not holds_bolt { @free_bolt(edit moving) }
   weave.fall_through_air(edit moving)
   weave.resist_bending(edit moving, @finish)
   @balance(edit moving)
