@@ -244,6 +244,49 @@ test "the buyer and her order are in view at any width" {
   }
 }
 
+// Scrolls until a button is so far from the top of the window, or as near as it goes.
+fn scroll_to(tab: BrowserTab, button: Str, y: F64) {
+  tab.hover(button)
+  tab.scroll_by(button, 0.0, tab.bounding_box(button).y - y)
+  wait(300ms)
+}
+
+// The note and the button are both wholly in the window, and the one doesn't cover the other.
+fn expect_reason_in_view(tab: BrowserTab, button: Str, width: Int, height: Int) {
+  window = BoundingBox { x: 0.0, y: 0.0, width: F64(width), height: F64(height) }
+  (reason, pressed) = (tab.bounding_box(css(".refusal")), tab.bounding_box(button))
+  expect is_within(reason, window) and is_within(pressed, window)
+  expect reason.y + reason.height <= pressed.y or pressed.y + pressed.height <= reason.y
+}
+
+test "on a phone, a refusal is in view with its button, however far down that is" {
+  set_time_limit(240s)
+  tab = test_tabs.open_blank_tab()
+  tab.add_touch_screen()
+  tab.resize(844, 390)
+  tab.visit("/")
+  tab.set_frame_rate(30)
+  for (button, time) in [("", 3s), ("Cut", 4s), ("Lower", 1s), ("Lower", 4s)] {
+    if button != "" { tab.tap(button) }
+    wait(time)
+  }
+
+  for (width, height) in [(844, 390), (568, 320), (320, 568)] {
+    tab.resize(width, height)
+    scroll_to(tab, "Sew back", 0.0)
+    for (button, reason) in [
+      ("Sew back", "It's under other cloth. Pull it free."),
+      ("Sell", "She wants 2 yards of Disques."),
+    ] {
+      tab.tap(button)
+      expect note(tab) == reason
+      expect_reason_in_view(tab, button, width, height)
+    }
+
+    expect tab.bounding_box(css(".scene")).height <= F64(height)
+  }
+}
+
 fn press_by_keyboard(tab: BrowserTab, button: Str, key: Str) {
   for _ in 0..40 {
     if not tab.is_focused(button) { tab.press("tab") }
