@@ -248,7 +248,7 @@ test "the buyer and her order are in view at any width" {
 fn scroll_to(tab: BrowserTab, button: Str, y: F64) {
   tab.hover(button)
   tab.scroll_by(button, 0.0, tab.bounding_box(button).y - y)
-  wait(300ms)
+  wait(40ms)
 }
 
 // The note and the button are both wholly in the window, and the one doesn't cover the other.
@@ -285,6 +285,49 @@ test "on a phone, a refusal is in view with its button, however far down that is
 
     expect tab.bounding_box(css(".scene")).height <= F64(height)
   }
+}
+
+// The layout changes after 576 and 896 pixels.
+const widths = [320, 400, 576, 577, 700, 896, 897, 1400]
+const heights = [320, 360, 430, 640]
+
+test "at any size, and wherever in the window its button is, a reason is in view with it" {
+  set_time_limit(480s)
+  button = each("Sell", "Lower")
+  tab = if button == "Sell" { Twins().tab } else { given_up() }
+  for width in widths {
+    for height in heights {
+      tab.resize(width, height)
+      for y in [1, height / 2 - 22, height - 50] {
+        scroll_to(tab, button, F64(y))
+        if button == "Sell" { tab.click(button) }
+        expect_reason_in_view(tab, button, width, height)
+      }
+    }
+  }
+}
+
+test "at any size, the picture fits the window's height, and leaves a band where a swipe scrolls" {
+  set_time_limit(240s)
+  tab = open_tab("/")
+  tab.set_frame_rate(4)
+  for width in widths {
+    for height in heights[..] + [390, 500, 1000] {
+      tab.resize(width, height)
+      frame = tab.bounding_box(css(".scene"))
+
+      // The band above or below is at its narrowest when the picture is scrolled to the middle.
+      (beside, above) = (frame.x, (F64(height) - frame.height) / 2.0)
+      expect above >= 0.0 and max(beside, above) >= 44.0
+    }
+  }
+
+  tab.resize(844, 390)
+  top = tab.bounding_box(css(".scene")).y
+  tab.finger_down(css("html"), 43.0, 300.0)
+  tab.finger_move(css("html"), 43.0, 200.0)
+  tab.finger_up()
+  expect tab.bounding_box(css(".scene")).y < top - 50.0
 }
 
 fn press_by_keyboard(tab: BrowserTab, button: Str, key: Str) {
