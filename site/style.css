@@ -32,9 +32,14 @@ hgroup p { margin: 0; font-size: 0.85rem; color: #cfc6e6 }
 .settings label { display: flex; align-items: center; gap: 8px; white-space: nowrap }
 .settings input { width: 4.5rem; background: #ffffff12 }
 
+/* A swipe on the picture doesn't scroll. So wherever it's scrolled to, it leaves 44 pixels of the
+   window above or below it, or else at each side. */
 .scene {
+  --shape: 1280 / 680;
   position: relative;
-  aspect-ratio: 1280 / 680;
+  justify-self: center;
+  width: min(100%, max((100svh - 88px) * var(--shape), min((100svh - 44px) * var(--shape), 100% - 88px)));
+  aspect-ratio: var(--shape);
   overflow: hidden;
   border-radius: 14px;
   background: #f6d9a8;
@@ -78,6 +83,16 @@ hgroup p { margin: 0; font-size: 0.85rem; color: #cfc6e6 }
 }
 
 .caption.refusal { outline: 2px solid var(--marigold); color: var(--marigold); font-weight: 600 }
+.caption:is(.at-top, .at-bottom) {
+  position: fixed;
+  z-index: 1;
+  inset-inline: 12px;
+  width: fit-content;
+  margin-inline: auto;
+  background: var(--indigo);
+}
+
+.caption.at-bottom { top: auto; bottom: 12px }
 .caption p { margin: 0 }
 .force { display: grid; grid-template-columns: 7.5rem 9rem; align-items: center; font-variant-numeric: tabular-nums }
 
@@ -139,7 +154,7 @@ hgroup p { margin: 0; font-size: 0.85rem; color: #cfc6e6 }
    to hold. That's the mat, which runs from 226 to 1040, and a fingertip to spare at each end. */
 @media (max-width: 36rem) {
   .caption { top: 6px; right: 6px; padding: 3px 8px; font-size: 0.72rem }
-  .scene { aspect-ratio: 880 / 680 }
+  .scene { --shape: 880 / 680 }
   .moves .row, .moves .segmented, .moves button, .till > *, .till button { flex: auto }
   .till .row { --gap: 4px }
   .till .row button { padding-inline: 4px }

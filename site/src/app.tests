@@ -207,9 +207,11 @@ test "at any width, the bolt in use and anywhere that cloth can lie are in view,
       // This leaves room for a fingertip, and for the frame's round corners.
       expect are_in_view(tab, places, 10.0)
 
-      // On a phone, an inch is at least nine tenths of an 80th of the window, less its margins.
+      // On a phone, an inch is at least nine tenths of an 80th of the window, less its margins,
+      // unless the picture is as high as the window has room for.
       stage_in_window = if width <= 576 { 800.0 } else { 1280.0 }
       expect scale(tab) >= 0.9 * F64(min(width, 896) - 20) / stage_in_window
+        or frame.height >= F64(height - 88) - 0.5
     }
   }
 }
@@ -244,10 +246,10 @@ test "the buyer and her order are in view at any width" {
   }
 }
 
-// Scrolls until a button is so far from the top of the window, or as near as it goes.
+// Scrolls until a button is so far from the top of the window, or as near as whole pixels go.
 fn scroll_to(tab: BrowserTab, button: Str, y: F64) {
   tab.hover(button)
-  tab.scroll_by(button, 0.0, tab.bounding_box(button).y - y)
+  tab.scroll_by(button, 0.0, (tab.bounding_box(button).y - y).floor())
   wait(40ms)
 }
 

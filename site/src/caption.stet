@@ -1,11 +1,17 @@
 // The note in the picture's corner: what to try next, how a tug is going, or why the seller has
 // refused or given up.
+import page
+
 import ./friction { Tug }
 import ./hand { hardest_pull_grams }
 import ./market { Reason }
 import ./stall { Stall }
 
+// The note is in the picture's corner, unless it's at the top or the bottom of the window.
+type Spot = corner | top | bottom
+
 pub view Caption() {
+  var spot = Spot.corner
   live tug = market.trader.stall.tug()
   live words = if market.refusal is some(reason) {
     explanation(reason)
@@ -13,10 +19,30 @@ pub view Caption() {
     "{advice(market.trader.stall)}"
   }
 
-  <div class="caption" class.refusal={market.refusal is not none}>
+  task keep_reason_in_view {
+    restart on market.refusal
+
+    @spot = :corner
+    reason = market.refusal else return
+    loop {
+      @spot = spot_for(reason)
+      await Window.wait_for(["scroll", "resize"])
+    }
+  }
+
+  <div class="caption at-{@spot.name}" class.refusal={market.refusal is not none}>
     if @tug is some(tug) { <Gauge tug={tug}/> }
     <p role="status">{@words}</p>
   </div>
+}
+
+// Once the corner is scrolled away, a reason goes to the edge that's further from its button.
+fn spot_for(reason: Reason) -> Spot {
+  scene = page.rect(".scene") else panic("the note is in the picture")
+  if scene.y >= 0.0 { return :corner }
+  row = if reason == :caught { ".moves .row" } else { ".till .row" }
+  buttons = page.rect(row) else panic("the buttons are always drawn")
+  if 2.0 * buttons.y + buttons.height < F64(Window.size().1) { :bottom } else { :top }
 }
 
 fn explanation(reason: Reason) -> Text {
