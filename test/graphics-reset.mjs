@@ -24,7 +24,7 @@ const server = http.createServer((request, response) => {
 
 const profile = fs.mkdtempSync(path.join(os.tmpdir(), "graphics-reset-"))
 const browser = spawn(chromium, [
-  "--headless", "--remote-debugging-pipe", `--user-data-dir=${profile}`, "--window-size=500,900",
+  "--headless", "--remote-debugging-pipe", `--user-data-dir=${profile}`,
   "--enable-gpu", "--use-angle=swiftshader", "--enable-unsafe-swiftshader", "--ignore-gpu-blocklist",
   "--enable-gpu-rasterization", ...(process.env.STET_NO_BROWSER_SANDBOX ? ["--no-sandbox"] : []),
 ], { stdio: ["ignore", "ignore", "ignore", "pipe", "pipe"] })
@@ -70,20 +70,20 @@ const press = label => inPage(
   label,
 )
 
-// Each canvas on the page, shrunk to 24 pixels square.
+// Each canvas on the page, over black, and shrunk to 24 pixels square.
 const looks = () => inPage(() => [...document.querySelectorAll("canvas")].map(canvas => {
   const pen = new OffscreenCanvas(24, 24).getContext("2d")
+  pen.fillRect(0, 0, 24, 24)
   pen.imageSmoothingQuality = "high"
   pen.drawImage(canvas, 0, 0, 24, 24)
   return { name: canvas.className, pixels: [...pen.getImageData(0, 0, 24, 24).data] }
 }))
 
-// The GPU and the processor round a little differently, so this allows 2 levels of 255 on average.
+// The GPU and the processor round a little differently, so this allows 16 levels of 255.
 function changed(before, after) {
-  return before.filter(({ pixels }, at) => {
-    const apart = pixels.reduce((sum, level, i) => sum + Math.abs(level - after[at].pixels[i]), 0)
-    return apart > 2 * pixels.length
-  }).map(canvas => canvas.name)
+  return before
+    .filter(({ pixels }, at) => pixels.some((level, i) => Math.abs(level - after[at].pixels[i]) > 16))
+    .map(canvas => canvas.name)
 }
 
 async function atRest() {
@@ -124,11 +124,52 @@ async function checkGpuCrash() {
   assert.equal(await words(), said)
 }
 
+// A browser needn't lose them all at once. So this wipes one at a time, whatever it's for.
+async function checkEachCanvas() {
+  const before = await looks()
+
+  // This finds the canvases that are off the page, by their being painted from.
+  await inPage(() => {
+    window.sources = new Set()
+    const { drawImage } = CanvasRenderingContext2D.prototype
+    CanvasRenderingContext2D.prototype.drawImage = function (source, ...place) {
+      window.sources.add(source)
+      drawImage.call(this, source, ...place)
+    }
+  })
+
+  for (let at = 0; at < before.length + 4; at++) {
+    if (at === before.length) await repaintCloth()
+    await inPage(async at => {
+      const canvas = [...document.querySelectorAll("canvas"), ...sources][at]
+      canvas.getContext("2d").reset()
+      for (const name of ["contextlost", "contextrestored"]) canvas.dispatchEvent(new Event(name))
+      for (let frame = 0; frame < 3; frame++) await new Promise(requestAnimationFrame)
+    }, at)
+    if (at >= before.length) await repaintCloth()
+    assert.deepEqual(changed(before, await looks()), [], `after canvas ${at + 1} was wiped`)
+  }
+}
+
+// Choosing the same cotton wakes the stall, which is painted from whichever canvases it now uses.
+async function repaintCloth() {
+  await inPage(() => sources.clear())
+  await press("Stiff and new")
+  await until("the cloth is painted", () => inPage(() => sources.size > 0))
+  assert.equal(await inPage(() => sources.size), 4)
+}
+
 try {
   const { targetId } = await send("Target.createTarget", { url: "about:blank" })
   session = (await send("Target.attachToTarget", { targetId, flatten: true })).sessionId
+
+  // A small picture is quicker to paint, on a GPU that's only software.
+  const size = { width: 320, height: 320, deviceScaleFactor: 1, mobile: false }
+  await send("Emulation.setDeviceMetricsOverride", size, session)
   await send("Page.navigate", { url: `http://127.0.0.1:${server.address().port}/` }, session)
   await sellTwoYards()
+  await checkEachCanvas()
+  await atRest()
   await checkGpuCrash()
 } finally {
   send("Browser.close").catch(() => {})
