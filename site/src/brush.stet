@@ -16,6 +16,15 @@ pub fn spare_canvas(width: F64, height: F64, sharpness: F64) -> Pen {
   pen
 }
 
+// A browser may lose a canvas, as when its GPU is reset, and it then restores it blank.
+pub fn keep_painted(canvas: HTMLCanvasElement, paint: fn(Pen)) {
+  pen = canvas.get_context("2d") else return
+  loop {
+    paint(pen)
+    _ = await canvas.next_contextrestored()
+  }
+}
+
 pub fn fill(pen: Pen, color: Str) {
   pen.fill_style = color
   pen.fill()

@@ -1,7 +1,8 @@
-// The buyers behind the mat. Each is painted once, on a canvas of her own that's under the cloth's,
-// and the style sheet walks her on and off.
+// The buyers behind the mat. Each has a canvas of her own that's under the cloth's, and the style
+// sheet walks her on and off.
 import browser
 
+import ./brush
 import ./day { BuyerNumber }
 import ./market
 import ./portrait
@@ -28,5 +29,10 @@ pub view Buyers() {
 view Buyer(number: BuyerNumber, bought: BoltId? = none, ...canvas) {
   live parcel = bought.map(bolt => market.designs[bolt])
 
-  <canvas ... width="300" height="720" on.mount={portrait.paint(element, number, @parcel)}></canvas>
+  <canvas
+    ...
+    width="300"
+    height="720"
+    on.mount={await brush.keep_painted(element, pen => portrait.paint(pen, number, @parcel))}
+  ></canvas>
 }

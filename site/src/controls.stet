@@ -3,6 +3,7 @@ import browser
 import icons { Icon }
 import widgets/toasts
 
+import ./brush
 import ./friction { Finish }
 import ./market { Seed, last_seed }
 import ./motifs
@@ -95,7 +96,7 @@ pub view Swatch(print: Print) {
     width="180"
     height="180"
     aria-hidden="true"
-    on.mount={if element.get_context("2d") is some(pen) { motifs.stamp_repeat(pen, print) }}
+    on.mount={await brush.keep_painted(element, pen => motifs.stamp_repeat(pen, print))}
   ></canvas>
 }
 

@@ -26,10 +26,9 @@ table Outfit | wrapper: Literal | blouse: Literal | trim: Literal | skin: Litera
 }
 
 // The parcel is the print that she has bought, if she has.
-pub fn paint(canvas: HTMLCanvasElement, buyer: BuyerNumber, parcel: Print?) {
-  pen = canvas.get_context("2d") else return
+pub fn paint(pen: Pen, buyer: BuyerNumber, parcel: Print?) {
   outfit = Outfit.all[buyer - 1]
-  zoom = F64(canvas.width) / width
+  zoom = F64(pen.canvas.width) / width
   placed(pen, Vector(width / 2.0, height - 10.0) * zoom, 0.0, zoom, () => {
     almond(pen, Vector(-58.0, 0.0), Vector(62.0, 0.0), 16.0, "#6e341840")
     wrapper(pen, outfit)

@@ -2,16 +2,32 @@
 import browser
 
 import ./backdrop
+import ./brush { Pen }
 import ./buyers { Buyers }
 import ./caption { Caption }
 import ./fabric { Fabric }
-import ./market { Seed }
+import ./market
 import ./picking
 import ./picture { Picture }
 import ./stage
 import ./vector { Vector }
 
 const most_zoom = 2.0
+
+var fabrics = List<Fabric>()
+
+// Whether the cloth has to be painted at the next frame.
+var is_stale = true
+
+// How many times the browser has restored the cloth's canvas, or one that it's painted from, blank.
+var wipes = 0
+
+task print_fabrics {
+  restart on market.seed, @wipes
+
+  (@fabrics, @is_stale) = (market.designs.map(print => Fabric(print)), true)
+  for cloth in @fabrics { cloth.sheet.on_contextrestored(_ => @wipes += 1) }
+}
 
 pub view Scene() {
   var is_over_cloth = false
@@ -48,31 +64,35 @@ fn place_of(event: PointerEvent) -> Vector {
 
 fn keep_backdrop(canvas: HTMLCanvasElement) {
   pen = canvas.get_context("2d") else return
+  canvas.on_contextrestored(_ => paint_backdrop(pen))
   loop {
     _ = fit(canvas)
-    pen.set_transform(zoom_of(canvas), 0, 0, zoom_of(canvas), 0, 0)
-    backdrop.paint(pen)
+    paint_backdrop(pen)
     await Window.wait_for(["resize"])
   }
+}
+
+fn paint_backdrop(pen: Pen) {
+  zoom = zoom_of(pen.canvas)
+  pen.set_transform(zoom, 0, 0, zoom, 0, 0)
+  backdrop.paint(pen)
 }
 
 // New prints go on the same canvas, since a drag would end with the element that it began on.
 fn animate(canvas: HTMLCanvasElement) {
   pen = canvas.get_context("2d") else return
-  var printed: Seed? = none, fabrics = List<Fabric>()
-  var last_frame = await Window.next_frame(), is_stale = true
+  canvas.on_contextrestored(_ => @wipes += 1)
+  var last_frame = await Window.next_frame()
   loop {
-    if printed != market.seed {
-      (printed, fabrics) = (market.seed, market.designs.map(print => Fabric(print)))
-      is_stale = true
-    }
-
-    if fit(canvas) or is_stale {
-      Picture { pen, zoom: zoom_of(canvas), fabrics }.paint(market.trader.stall, market.hand_offset)
+    if fit(canvas) or @is_stale {
+      Picture { pen, zoom: zoom_of(canvas), fabrics: @fabrics }.paint(
+        market.trader.stall, market.hand_offset,
+      )
+      @is_stale = false
     }
 
     now = await Window.next_frame()
-    is_stale = not market.trader.is_at_rest
+    if not market.trader.is_at_rest { @is_stale = true }
     market.advance(now - last_frame)
     last_frame = now
   }
