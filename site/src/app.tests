@@ -716,6 +716,30 @@ test "the note never says that a free bolt is caught" {
   )
 }
 
+test "as the seller tugs a fold, the note says that it holds and then that it gives, in good time" {
+  set_time_limit(480s)
+  var twins = Twins()
+  tab = twins.tab
+  tab.resize(390, 844)
+  twins.lower_to(152)
+  twins.cut()
+  tab.set_frame_rate(40)
+  var notes: List<Text> = [note(tab)], changed_at = -20
+  tab.click("Tug a fold")
+  for frame in 0..200 {
+    wait(25ms)
+    if not is_on(tab, "Tug a fold") { break }
+    if notes.last() == note(tab) { continue }
+    expect frame - changed_at >= 20
+    notes.push(note(tab))
+    changed_at = frame
+  }
+
+  expect notes[1] == "Friction is holding this fold."
+  expect notes.has("The pull wins, and the fold gives.")
+  expect note(tab) == "Pinch a buried fold by its pale edge, and tug."
+}
+
 // How much redder than green the hanging cloth is, on the whole.
 fn redness(tab: BrowserTab) -> Int {
   zoom = scale(tab)
