@@ -142,7 +142,12 @@ async function checkEachCanvas() {
     if (at === before.length) await repaintCloth()
     await inPage(async at => {
       const canvas = [...document.querySelectorAll("canvas"), ...sources][at]
-      canvas.getContext("2d").reset()
+      const pen = canvas.getContext("2d")
+      pen.reset()
+
+      // Off the page, Chromium keeps a canvas's old pixels until something new is drawn.
+      pen.fillRect(0, 0, 1, 1)
+      pen.clearRect(0, 0, 1, 1)
       for (const name of ["contextlost", "contextrestored"]) canvas.dispatchEvent(new Event(name))
       for (let frame = 0; frame < 3; frame++) await new Promise(requestAnimationFrame)
     }, at)
