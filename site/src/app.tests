@@ -1,3 +1,4 @@
+import random
 import test_tabs { BoundingBox, BrowserTab, css, open_tab, wait }
 
 import ./bolt { Bolt }
@@ -738,6 +739,66 @@ test "as the seller tugs a fold, the note says that it holds and then that it gi
   expect notes[1] == "Friction is holding this fold."
   expect notes.has("The pull wins, and the fold gives.")
   expect note(tab) == "Pinch a buried fold by its pale edge, and tug."
+}
+
+// The sentences that the gauge bears out, as it stands.
+fn sentences_for_gauge(tab: BrowserTab) -> List<Text> {
+  if tab.count(css(".force")) == 0 { return ["Pinch a buried fold by its pale edge, and tug."] }
+  (pull, friction) = gauge(tab)
+  if friction >= 2000 { return ["It's too deep to shift. Try higher up."] }
+  if pull <= friction { return ["Friction is holding this fold."] }
+  ["The pull wins, and the fold gives.", "Something's in the way. Try lifting it."]
+}
+
+test "however a fold is pulled, each sentence stays half a second, and is never a second late" {
+  set_time_limit(480s)
+  var rng = random.new(each(0..2)), twins = Twins()
+  tab = twins.tab
+  tab.resize(390, 844)
+  twins.lower_to(116)
+  twins.cut()
+  tab.set_frame_rate(40)
+  pile = twins.seller.stall
+  buried = List.filled_by(116, at => Size(at)).filter(joint => pile.is_covered(joint))
+  fold = pile.place(buried[rng.below(buried.size)])
+  point(tab, fold.x, fold.y)
+  tab.pointer_down()
+
+  // There are 40 frames to the second.
+  var shown = note(tab)
+  var changed_at = 0
+  var changes = 0
+  var due: List<List<Text>> = [sentences_for_gauge(tab)]
+  for frame in 1..=240 {
+    if rng.below(8) == 0 {
+      point(tab, fold.x + [0.0, 4.0, 12.0, 40.0][rng.below(4)], fold.y)
+    }
+
+    wait(25ms)
+    due.push(sentences_for_gauge(tab))
+    if note(tab) != shown {
+      expect frame - changed_at >= 20
+      (shown, changed_at, changes) = (note(tab), frame, changes + 1)
+    }
+
+    expect due[max(frame - 39, 0)..].any(sentences => sentences.has(shown))
+  }
+
+  expect changes >= 2
+}
+
+test "letting go of a fold, or a refusal, changes the note at once" {
+  set_time_limit(240s)
+  (tab, _) = pinched_at_mat_end()
+  expect note(tab) == "Friction is holding this fold."
+  tab.pointer_up()
+  expect note(tab) == "Pinch a buried fold by its pale edge, and tug."
+  tab.pointer_down()
+  expect note(tab) == "Friction is holding this fold."
+  tab.press_in("Sell", "enter")
+  expect note(tab) == "Cut it off the bolt first." and tab.count(css(".force")) == 2
+  wait(6100ms)
+  expect note(tab) == "Friction is holding this fold."
 }
 
 // How much redder than green the hanging cloth is, on the whole.
