@@ -537,8 +537,6 @@ test "the gauge's friction is the pull that it takes, and is less once the cotto
     for _ in 0..3 {
       wait(34ms)
       (pull, limit) = gauge(tab)
-      expect tab.is_visible("The pull wins, and the fold gives.") == (pull > limit)
-      expect tab.is_visible("Friction is holding this fold.") == (pull <= limit)
       has_given = has_given or pull > limit
     }
   }

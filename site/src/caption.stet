@@ -7,16 +7,37 @@ import ./hand { hardest_pull_grams }
 import ./market { Reason }
 import ./stall { Stall }
 
+// This is a little over the half second that it takes to read a sentence.
+const shortest_stay = 550ms
+
 // The note is in the picture's corner, unless it's at the top or the bottom of the window.
 type Spot = corner | top | bottom
 
 pub view Caption() {
   var spot = Spot.corner
+
+  // The advice that's showing while cloth is held, which may be behind the latest.
+  var kept: Literal? = none
+  live latest = advice(market.trader.stall)
+  live pinch = if market.refusal is none { market.trader.stall.hand?.pinched_at } else { none }
   live tug = market.trader.stall.tug()
   live words = if market.refusal is some(reason) {
     explanation(reason)
   } else {
-    "{advice(market.trader.stall)}"
+    "{@kept else @latest}"
+  }
+
+  // A fold that's about to slide can beat its friction and be held again many times a second.
+  task steady_advice {
+    restart on @pinch
+
+    @kept = none
+    if @pinch is none { return }
+    loop {
+      @kept = @latest
+      await sleep(shortest_stay)
+      await until @kept != @latest
+    }
   }
 
   task keep_reason_in_view {
