@@ -1,4 +1,5 @@
 # Reviews
+All four bugs below have since been mended, and the note now waits before it changes its words. The owner has settled the other questions, and nothing changed for them.
 
 ## 2027-01-09, after Sew back
 Two bugs, neither of which loses cloth or money.
