@@ -12,6 +12,10 @@ import ./vector { Vector }
 
 pub type Move = present | fling | snap | lower | wind_back | tug
 
+// Why she's holding a bolt still: it had settled and its cloth has only been touched, or she has
+// given up turning it.
+pub type Hold = touched | caught
+
 // This many strips hang over the counter's edge when a bolt is first laid out.
 const presented_strips = 26
 
@@ -21,10 +25,6 @@ const strips_above_cloth = 15
 
 // She gives up on a bolt that has made no headway for this many steps.
 const patience = 5 * steps_per_second
-
-// Why she's holding a bolt still: it had settled and its cloth has only been touched, or she has
-// given up turning it.
-pub type Hold = touched | caught
 
 // The stall is at rest once no joint has gone this far in half a second.
 const least_stir = 0.3
@@ -38,21 +38,26 @@ pub type Seller {
   // Whether the bolt has been left to her since she began to lay it out.
   is_minding_bolt: Bool = true,
   steps: Int = 0,
+  last_seen: List<Vector> = [],
+  tug_way: Vector = Vector {},
 
   // What was on the bolt when this move had got furthest with it, and how many steps ago that was.
   furthest_wound: Int = stock.strips_per_bolt,
   steps_stuck: Int = 0,
-  last_seen: List<Vector> = [],
-  tug_way: Vector = Vector {},
 }
   // She minds a bolt while she lays it out, and until the player pulls or asks for a move.
   claim if @move == :present { @is_minding_bolt }
   claim every pub method except [start, guide_hand] {
     if old @is_minding_bolt { @is_minding_bolt }
   }
-  // She holds a bolt until the player pulls, or gives her something else to do with it.
+  // She holds a bolt until the player pulls, or gives her something else to do with it. Nothing
+  // comes off it meanwhile, however long that goes on.
   claim every pub method except [start, guide_hand, take_bolt, cut, sew_back] {
-    if old @hold is not none { @hold is not none }
+    if old @hold is not none {
+      @hold is not none
+        and @stall.cloth.stock.wound == old @stall.cloth.stock.wound
+        and @stall.cloth.stock.open == old @stall.cloth.stock.open
+    }
   }
   claim @move is none or (@hold is none and not @is_at_rest)
   // No move stays on at a bolt that has been stuck for five seconds.
@@ -161,9 +166,12 @@ pub fn Seller.hand_over(edit self, joint: Size) {
 
 pub fn Seller.guide_hand(edit self, target: Vector) {
   // Half an inch or less doesn't take the bolt from her.
-  claim if old @stall.hand is some(held) and (target - held.pinched_at).length() <= 5.0 {
+  spec is_touch = if old @stall.hand is some(held) { (target - held.pinched_at).length() <= 5.0 }
+  claim if is_touch {
     @is_minding_bolt == old @is_minding_bolt and @hold == old @hold
   }
+
+  claim identical(@stall.cloth, old @stall.cloth)
 
   if @move is not none { return }
   if @stall.hand is some(holding) and not holding.is_touch(target) {
@@ -176,9 +184,6 @@ pub fn Seller.guide_hand(edit self, target: Vector) {
 pub fn Seller.step(edit self) {
   // Laying a bolt out never drops cloth off its board, and nor does setting it down and leaving it.
   claim if old @is_minding_bolt and (old self).stall.is_attached() { @stall.is_attached() }
-
-  // Nothing comes off a bolt that she's holding, however long that goes on.
-  claim if old @hold is not none { identical(@stall.cloth.stock, old @stall.cloth.stock) }
 
   // Each step of Lower or Wind back takes the bolt further than it has been, or counts as stuck.
   claim if @move is some(:lower | :wind_back) {
