@@ -2,7 +2,7 @@ import random
 import test_tabs { BoundingBox, BrowserTab, css, open_tab, wait }
 
 import ./bolt { Bolt }
-import ./helpers { Twins }
+import ./helpers/twins { Twins }
 import ./stage
 import ./vector { Vector }
 

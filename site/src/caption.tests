@@ -1,6 +1,7 @@
 import random
 
 import ./friction { Finish }
+import ./helpers/playing { fresh }
 import ./seller { Seller }
 import ./vector { Vector }
 
@@ -23,8 +24,7 @@ fn note_for(sights: [Sight]) -> Literal {
 }
 
 fn flung_twice(finish: Finish) -> Seller {
-  var seller = Seller()
-  seller.set_finish(finish)
+  var seller = fresh(finish)
   for _ in 0..2 {
     while not seller.is_at_rest { seller.step() }
     seller.start(:fling)

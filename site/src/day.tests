@@ -1,51 +1,51 @@
 import random
 
 import ./friction { Finish }
+import ./helpers/playing
 import ./seller { Move }
 import ./stage
 import ./stall { Hitch }
 import ./stock { BoltId, Strip }
 import ./vector { Vector }
 
+// A player waits about this many seconds between presses, though the new end may still be swinging.
+const pause = 5.0
+
 // A fresh stall, and its Prints no.
 data Game { today: Day = Day(), trader: Seller = Seller(), seed: Int = 4 }
 
 fn opened(finish: Finish, seed: Int = 4) -> Game {
-  var game = Game { seed }
-  game.trader.set_finish(finish)
+  var game = Game { trader: playing.fresh(finish), seed }
   game.settle()
   game
 }
 
-fn Game.play(edit self, seconds: F64) {
-  for _ in 0..(seconds * F64(stage.steps_per_second)).to_int_clamped() { @trader.step() }
-}
+fn Game.play(edit self, seconds: F64) { playing.play(edit @trader, seconds) }
+fn Game.lower_to(edit self, strips: Int) { playing.lower_to(edit @trader, strips) }
 
 fn Game.settle(edit self) {
   @play(30.0)
   expect @trader.is_at_rest
 }
 
-fn Game.lower_to(edit self, strips: Int) {
-  @trader.start(:lower)
-  while @trader.stall.attached_strips() < strips { @trader.step() }
-}
-
-fn Game.cut(edit self, strips: Int) {
+fn Game.cut(edit self, strips: Int, waits_for_rest: Bool = false) {
   @lower_to(strips)
   @trader.cut()
-  @settle()
+  if waits_for_rest { @settle() } else { @play(pause) }
+}
+
+fn Game.change_to(edit self, bolt: BoltId) {
+  @trader.take_bolt(bolt)
+  @play(pause)
+}
+
+fn Game.sew(edit self) {
+  expect @trader.can_sew()
+  @trader.sew_back()
+  @play(pause)
 }
 
 fn Game.sell(edit self) { @today.sell(edit @trader, @seed) }
-
-// This waits five seconds, as a player would, though the new end may still be swinging.
-fn Game.cut_and_sell(edit self, strips: Int) {
-  @lower_to(strips)
-  @trader.cut()
-  @play(5.0)
-  @sell()
-}
 
 // The reason that Sell gives. It has to change nothing.
 fn Game.refusal(edit self) -> Refusal {
@@ -56,6 +56,17 @@ fn Game.refusal(edit self) -> Refusal {
   }
 
   panic("she has bought it")
+}
+
+// The reason that Sew back gives. It has to change nothing.
+fn Game.hitch(edit self) -> Hitch {
+  before = copy @trader
+  @trader.sew_back() catch reason {
+    expect @trader == before
+    return reason
+  }
+
+  panic("she has sewn it")
 }
 
 // Takes a joint through these places, and lets it go.
@@ -97,7 +108,7 @@ test "an attached end has to be cut first, if it's her print and long enough" {
 test "77 strips fetch 3,000 F in either cotton, and the bolt goes on from its 78th" {
   set_time_limit(120s)
   var game = opened(each(Finish.stiff, Finish.washed))
-  game.cut(77)
+  game.cut(77, waits_for_rest: true)
   game.sell()
   (wound, out, sold) = game.counts(0)
   expect game.figures() == (3000, 5) and game.today.buyer == 2 and (wound + out, sold) == (139, 77)
@@ -108,9 +119,9 @@ test "77 strips fetch 3,000 F in either cotton, and the bolt goes on from its 78
 test "71 strips aren't two yards, and 72 are" {
   set_time_limit(120s)
   var short = Game {}, exact = Game {}
-  short.cut(71)
+  short.cut(71, waits_for_rest: true)
   expect short.refusal() == :lacking
-  exact.cut(72)
+  exact.cut(72, waits_for_rest: true)
   exact.sell()
   expect exact.figures() == (3000, 0)
 }
@@ -119,9 +130,9 @@ test "71 strips aren't two yards, and 72 are" {
 // cut.
 fn two_lengths() -> Game {
   var game = Game {}
-  game.cut(90)
+  game.cut(90, waits_for_rest: true)
   game.drag(45, [Vector(700.0, 300.0), Vector(980.0, 150.0), Vector(980.0, 600.0)])
-  game.cut(80)
+  game.cut(80, waits_for_rest: true)
   expect game.cut_sizes() == [90, 80]
   game
 }
@@ -146,7 +157,7 @@ test "with the 90 dragged over the 80, she takes the 90, and the 80 stays" {
 test "a length that's under the second bolt's end has to be pulled free" {
   set_time_limit(120s)
   var game = Game {}
-  game.cut(77)
+  game.cut(77, waits_for_rest: true)
   game.trader.take_bolt(1)
   game.lower_to(100)
   game.trader.stop()
@@ -165,7 +176,7 @@ test "a length that's under the second bolt's end has to be pulled free" {
 test "a covered length is the reason that's given, though the attached end would do too" {
   set_time_limit(120s)
   var game = Game {}
-  game.cut(77)
+  game.cut(77, waits_for_rest: true)
   game.lower_to(100)
   expect game.refusal() == :covered
 }
@@ -183,9 +194,11 @@ test "a length that was left by a change of bolts can be sold" {
 test "a remnant of 24 stays with its bolt through a sale and a change, until it's lowered off" {
   set_time_limit(120s)
   var game = opened(each(Finish.stiff, Finish.washed), seed: 29)
-  game.cut_and_sell(80)
+  game.cut(80)
+  game.sell()
   expect game.today.order == Order { bolt: 0, yards: 3 }
-  game.cut_and_sell(112)
+  game.cut(112)
+  game.sell()
   (wound, out, sold) = game.counts(0)
   expect game.figures() == (7500, 12) and (wound + out, sold) == (24, 192)
   expect game.cut_sizes().is_empty()
@@ -204,7 +217,8 @@ test "a remnant of 24 stays with its bolt through a sale and a change, until it'
 test "210 strips are sold, and the last 6 stay with their bolt" {
   set_time_limit(120s)
   var game = opened(each(Finish.stiff, Finish.washed))
-  game.cut_and_sell(210)
+  game.cut(210)
+  game.sell()
   game.settle()
   expect game.figures() == (3000, 138) and game.cut_sizes().is_empty()
   expect game.trader.stall.wound() + game.trader.stall.attached_strips() == 6
@@ -213,11 +227,13 @@ test "210 strips are sold, and the last 6 stay with their bolt" {
 test "151 strips of the fourth bolt are sold, though its new end hangs above them" {
   set_time_limit(120s)
   var game = opened(each(Finish.stiff, Finish.washed))
-  game.cut_and_sell(77)
+  game.cut(77)
+  game.sell()
   expect game.today.order == Order { bolt: 3, yards: 4 }
   game.trader.take_bolt(3)
   game.play(each(0.0, 3.0))
-  game.cut_and_sell(151)
+  game.cut(151)
+  game.sell()
   (wound, out, sold) = game.counts(3)
   expect game.figures() == (9000, 12) and game.today.buyer == 3 and (wound + out, sold) == (65, 151)
 }
@@ -229,7 +245,8 @@ test "any one length from 72 to 215 can be cut and sold, and leaves no other on 
   for strips in shortest..shortest + 48 {
     lowering.lower_to(strips)
     var game = copy lowering
-    game.cut_and_sell(strips)
+    game.cut(strips)
+    game.sell()
     expect game.figures() == (3000, strips - 72) and game.cut_sizes().is_empty()
   }
 }
@@ -267,7 +284,8 @@ test "a whole day's orders are sold, when each is cut with up to 8 inches to spa
     game.trader.take_bolt(order.bolt)
     game.play(3.0)
     (wound, out, _) = game.counts(order.bolt)
-    game.cut_and_sell(min(order.strips() + rng.below(9), wound + out))
+    game.cut(min(order.strips() + rng.below(9), wound + out))
+    game.sell()
     expect game.cut_sizes().is_empty()
   }
 }
@@ -275,7 +293,7 @@ test "a whole day's orders are sold, when each is cut with up to 8 inches to spa
 test "cloth that the player lowers onto a length stops its sale, until it's wound back" {
   set_time_limit(120s)
   var game = opened(each(Finish.stiff, Finish.washed))
-  game.cut(77)
+  game.cut(77, waits_for_rest: true)
   game.lower_to(100)
   game.trader.stop()
   game.settle()
@@ -363,53 +381,25 @@ test "after rough trading, the books add up, the cut cloth is down and the bolt 
   }
 }
 
-// These three wait five seconds, as the cases for Sew back do.
-fn Game.cut_and_wait(edit self, strips: Int) {
-  @lower_to(strips)
-  @trader.cut()
-  @play(5.0)
-}
-
-fn Game.change_to(edit self, bolt: BoltId) {
-  @trader.take_bolt(bolt)
-  @play(5.0)
-}
-
-fn Game.sew(edit self) {
-  expect @trader.can_sew()
-  @trader.sew_back()
-  @play(5.0)
-}
-
-// The reason that Sew back gives. It has to change nothing.
-fn Game.hitch(edit self) -> Hitch {
-  before = copy @trader
-  @trader.sew_back() catch reason {
-    expect @trader == before
-    return reason
-  }
-
-  panic("she has sewn it")
-}
-
 test "63 strips that are too few are sewn back, and then cut and sold as part of 77" {
   set_time_limit(120s)
   var game = opened(each(Finish.stiff, Finish.washed))
   expect not game.trader.can_sew()
-  game.cut_and_wait(63)
+  game.cut(63)
   expect game.refusal() == :lacking
   game.sew()
   expect game.counts(0) == (180, 36, 0) and game.trader.stall.attached_strips() == 36
   expect game.cut_sizes().is_empty() and not game.trader.can_sew()
-  game.cut_and_sell(77)
+  game.cut(77)
+  game.sell()
   expect game.figures() == (3000, 5)
 }
 
 test "of a 60 and a 50, she sews the 50 back first, and then the 60" {
   set_time_limit(120s)
   var game = opened(each(Finish.stiff, Finish.washed))
-  game.cut_and_wait(60)
-  game.cut_and_wait(50)
+  game.cut(60)
+  game.cut(50)
   game.sew()
   expect game.cut_sizes() == [60]
   expect game.trader.stall.wound() + game.trader.stall.attached_strips() == 156
@@ -420,8 +410,9 @@ test "of a 60 and a 50, she sews the 50 back first, and then the 60" {
 test "a length that's cut after a sale is sewn back, and the books and the order stay" {
   set_time_limit(120s)
   var game = opened(each(Finish.stiff, Finish.washed))
-  game.cut_and_sell(77)
-  game.cut_and_wait(50)
+  game.cut(77)
+  game.sell()
+  game.cut(50)
   game.sew()
   (wound, out, sold) = game.counts(0)
   expect game.cut_sizes().is_empty() and (wound + out, sold) == (139, 77)
@@ -451,10 +442,10 @@ test "a whole bolt that has slipped off is sewn back, and is then as good as a f
 test "a length that's under another bolt's is sewn back once that one has been" {
   set_time_limit(120s)
   var game = opened(each(Finish.stiff, Finish.washed))
-  game.cut_and_wait(77)
+  game.cut(77)
   game.change_to(1)
   expect not game.trader.can_sew()
-  game.cut_and_wait(100)
+  game.cut(100)
   game.change_to(0)
   expect game.hitch() == :covered
   for bolt in [1, 0] {
@@ -468,8 +459,9 @@ test "a length that's under another bolt's is sewn back once that one has been" 
 test "she doesn't sew across cloth that has been sold, and the length can still be sold" {
   set_time_limit(120s)
   var game = opened(each(Finish.stiff, Finish.washed))
-  game.cut_and_wait(63)
-  game.cut_and_sell(77)
+  game.cut(63)
+  game.cut(77)
+  game.sell()
   expect game.trader.can_sew() and game.hitch() == :unmatched
   expect orders.length_for(game.trader.stall.cloth, Order { bolt: 0, yards: 1 })?.strips == 63
 
@@ -481,7 +473,7 @@ test "she doesn't sew across cloth that has been sold, and the length can still 
 test "she doesn't sew a length that her own end is over, until that's wound back" {
   set_time_limit(120s)
   var game = opened(each(Finish.stiff, Finish.washed))
-  game.cut_and_wait(63)
+  game.cut(63)
   game.lower_to(100)
   expect game.hitch() == :covered
   game.trader.start(:wind_back)
@@ -500,7 +492,7 @@ test "she doesn't pass over a covered length for an earlier one that's free" {
 test "later buyers may ask for all of a bolt that has been sewn together" {
   set_time_limit(120s)
   var game = Game {}
-  game.cut_and_wait(108)
+  game.cut(108)
   expect not orders.is_in_stock(game.trader.stall, Order { bolt: 0, yards: 4 })
   game.sew()
   expect orders.is_in_stock(game.trader.stall, Order { bolt: 0, yards: 4 })
@@ -514,7 +506,7 @@ test "any one length from 1 to 216 is sewn back, and its bolt is laid out to a y
   for strips in shortest..shortest + 54 {
     lowering.lower_to(strips)
     var game = copy lowering
-    game.cut_and_wait(strips)
+    game.cut(strips)
     game.sew()
     expect game.counts(0) == (180, 36, 0)
   }

@@ -1,3 +1,4 @@
+import ./helpers/playing { lower_to }
 import ./seller { Seller }
 import ./stage
 import ./vector { Vector }
@@ -46,7 +47,7 @@ data Drawn { is_hers: Bool, size: Choice, slot: Slot }
 
 // This model knows only where each length begins and ends. They're all level, so one is over
 // another if they overlap and it's no more than 40 pixels higher.
-test "she takes what a plain model of the ticket does" (drawn: [Drawn; 5], is_last_cut: Bool) {
+test "she takes what a plain model of the rule does" (drawn: [Drawn; 5], is_last_cut: Bool) {
   lengths = List.filled_by(5, at => Laid {
     bolt: if drawn[at].is_hers { 0 } else { 1 },
     strips: [35, 36, 42][drawn[at].size],
@@ -73,11 +74,6 @@ test "she takes what a plain model of the ticket does" (drawn: [Drawn; 5], is_la
   }
 
   expect taken_from(cloth, Order { bolt: 0, yards: 1 }) == best
-}
-
-fn lower_to(edit trader: Seller, strips: Int) {
-  trader.start(:lower)
-  while trader.stall.attached_strips() < strips { trader.step() }
 }
 
 // The most yards of the first bolt that any of a great many buyers asks for.

@@ -1,6 +1,6 @@
 import test_tabs { BrowserTab, TestColor, css }
 
-import ./helpers { Twins }
+import ./helpers/twins { Twins }
 import ./seller { Move }
 import ./stock { Strip }
 

@@ -1,10 +1,7 @@
 import random
 
 import ./counter
-
-fn play(edit seller: Seller, seconds: F64) {
-  for _ in 0..(seconds * F64(steps_per_second)).to_int_clamped() { seller.step() }
-}
+import ./helpers/playing { after_move, finish_move, fresh, lower_to, play, ready, sell_last_length }
 
 // The outer turn of the chosen bolt, just as it's painted.
 fn outer_turn(shown: Stall) -> List<Vector> {
@@ -71,19 +68,6 @@ fn watch(edit seller: Seller, seconds: F64) {
   }
 }
 
-fn ready() -> Seller {
-  var seller = Seller()
-  play(edit seller, 3.0)
-  seller
-}
-
-fn after_move(move: Move, seconds: F64) -> Seller {
-  var seller = ready()
-  seller.start(move)
-  play(edit seller, seconds)
-  seller
-}
-
 test "a fling or a snap sends the free end far out, above the mat" {
   seller = after_move(each(Move.fling, Move.snap), 0.8)
   expect seller.stall.place(0).x > 850.0 and seller.stall.place(0).y < 400.0
@@ -103,18 +87,6 @@ test "at a steady feed, the bolt flops faster and faster as it thins" {
   }
 }
 
-// A stall as Start over leaves it.
-fn fresh(finish: Finish) -> Seller {
-  var seller = Seller()
-  seller.set_finish(finish)
-  seller
-}
-
-fn lower_until(edit seller: Seller, strips: Int) {
-  seller.start(:lower)
-  while seller.stall.attached_strips() < strips { seller.step() }
-}
-
 // How many more strips come off the bolt in the ten seconds after she stops.
 fn run_on(take seller: Seller) -> Int {
   seller.stop()
@@ -126,14 +98,14 @@ fn run_on(take seller: Seller) -> Int {
 test "no more than 18 strips come off after Lower is stopped" {
   set_time_limit(120s)
   var seller = fresh(each(Finish.stiff, Finish.washed))
-  lower_until(edit seller, each(37, 64, 106, 165))
+  lower_to(edit seller, each(37, 64, 106, 165))
   expect run_on(seller) <= 18
 }
 
 test "wherever in a flop she stops turning a bolt, and however thin it is, it soon stops too" {
   set_time_limit(300s)
   var seller = fresh(each(Finish.stiff, Finish.washed))
-  lower_until(edit seller, 26)
+  lower_to(edit seller, 26)
   while seller.stall.wound() > 0 {
     play(edit seller, 0.17)
     expect run_on(copy seller) <= 18
@@ -176,11 +148,6 @@ fn out_after(pull: fn(edit Seller), finish: Finish, seconds_after_laying_out: F6
   pull(edit seller)
   out = seller.stall.attached_strips()
   (out, out + run_on(seller))
-}
-
-fn finish_move(edit seller: Seller, move: Move) {
-  seller.start(move)
-  while seller.move == move { seller.step() }
 }
 
 fn jerk_the_end(edit seller: Seller) {
@@ -231,7 +198,7 @@ fn second_end_on_first() -> Seller {
   var seller = after_move(:lower, 3.0)
   seller.take_bolt(1)
   play(edit seller, 3.0)
-  lower_until(edit seller, 51)
+  lower_to(edit seller, 51)
   seller.stop()
   play(edit seller, 3.0)
   expect seller.stall.attached_strips() == 51
@@ -278,8 +245,7 @@ test "a short end that's on top of another length is wound back" {
 
 test "all four bolts can be lowered onto one pile, which comes to rest" {
   set_time_limit(300s)
-  var seller = Seller()
-  seller.set_finish(each(Finish.stiff, Finish.washed))
+  var seller = fresh(each(Finish.stiff, Finish.washed))
   for bolt in 0..4 {
     seller.take_bolt(bolt)
     seller.start(:lower)
@@ -352,8 +318,7 @@ test "cloth that's thrown against a bolt stays outside its turns" {
 // Each of these once left loose cloth some 20 pixels inside the bolt.
 test "winding back over another bolt's cloth takes no loose cloth into the turns" {
   set_time_limit(300s)
-  var rng = random.new(each(30, 387, 1177)), seller = Seller()
-  seller.set_finish(Finish.all[rng.below(2)])
+  var rng = random.new(each(30, 387, 1177)), seller = fresh(Finish.all[rng.below(2)])
   play(edit seller, 2.0)
   seller.start([Move.lower, :fling, :snap][rng.below(3)])
   play(edit seller, 1.0 + rng.float() * 6.0)
@@ -374,8 +339,7 @@ test "winding back over another bolt's cloth takes no loose cloth into the turns
 
 test "a fling in the middle of winding back leaves a bolt that can still be lowered" {
   set_time_limit(120s)
-  var seller = Seller()
-  seller.set_finish(:washed)
+  var seller = fresh(:washed)
   play(edit seller, 3.0)
   for (move, seconds) in [(Move.lower, 4.0), (:wind_back, 1.0), (:fling, 2.0), (:lower, 5.0)] {
     seller.start(move)
@@ -421,8 +385,7 @@ test "the fold that she tugs stays put while her pull is light, and then comes o
 
 // How far Tug a fold takes its fold, after each of these moves has had three seconds.
 fn tugged_after(moves: [Move], finish: Finish) -> F64 {
-  var seller = Seller()
-  seller.set_finish(finish)
+  var seller = fresh(finish)
   play(edit seller, 3.0)
   for move in moves {
     seller.start(move)
@@ -480,7 +443,7 @@ fn expect_clean_cut(take seller: Seller) {
 test "a length that's cut drops to the mat, however short, and she lays the bolt out again" {
   set_time_limit(240s)
   var seller = fresh(each(Finish.stiff, Finish.washed))
-  lower_until(edit seller, each(1, 2, 5, 12, 36, 77, 150, 216))
+  lower_to(edit seller, each(1, 2, 5, 12, 36, 77, 150, 216))
   expect_clean_cut(seller)
 }
 
@@ -497,7 +460,7 @@ test "every remnant stays with its bolt, however that comes to be laid out" {
   set_time_limit(300s)
   var seller = fresh(each(Finish.stiff, Finish.washed))
   for strips in reverse 1..=40 {
-    lower_until(edit seller, 216 - strips)
+    lower_to(edit seller, 216 - strips)
     var cut = copy seller
     cut.cut()
     expect_remnant_to_stay(copy cut, strips)
@@ -534,12 +497,12 @@ test "above cut cloth, an end hangs 17 inches clear of the mat, however much is 
   set_time_limit(300s)
   var seller = fresh(each(Finish.stiff, Finish.washed))
   seller.take_bolt(1)
-  lower_until(edit seller, 2)
+  lower_to(edit seller, 2)
   seller.cut()
   seller.take_bolt(0)
   expect_short_end(copy seller)
   for strips in 1..216 {
-    lower_until(edit seller, strips)
+    lower_to(edit seller, strips)
 
     // The scrap is enough to keep the end short, and is quicker to simulate than a pile.
     var cut = copy seller
@@ -591,10 +554,10 @@ test "a full bolt is laid out to a yard again once the mat is empty" {
 test "a cut length that's thrown onto the bolt and wound in doesn't stop it for good" {
   set_time_limit(300s)
   var rng = random.new(each(0..40)), seller = fresh(Finish.all[rng.below(2)])
-  lower_until(edit seller, 10 + rng.below(30))
+  lower_to(edit seller, 10 + rng.below(30))
   seller.cut()
   play(edit seller, 2.0)
-  lower_until(edit seller, 50 + rng.below(60))
+  lower_to(edit seller, 50 + rng.below(60))
   seller.hand_over(rng.below(4))
   seller.guide_hand(Vector(700.0, 500.0))
   play(edit seller, 0.6)
@@ -612,13 +575,6 @@ test "a cut length that's thrown onto the bolt and wound in doesn't stop it for 
   seller.start(:lower)
   watch(edit seller, 3.0)
   expect seller.stall.wound() < wound - 30
-}
-
-fn sell_last_length(edit seller: Seller) {
-  cloth = seller.stall.cloth
-  length = cloth.stock.cut_lengths().last() else panic("nothing has been cut")
-  if cover.is_under_another(cloth.stock.joints, cloth.points, length) { panic("it's covered") }
-  seller.sell(length)
 }
 
 test "her move goes on through a sale, unless it's the cloth in her hand that's sold" {
@@ -704,7 +660,7 @@ fn two_yards_apart() -> Seller {
   play(edit seller, 3.0)
   carry(edit seller, 18, [Vector(700.0, 300.0), Vector(980.0, 300.0), Vector(980.0, 600.0)])
   seller.take_bolt(1)
-  lower_until(edit seller, 36)
+  lower_to(edit seller, 36)
   seller.cut()
   seller.take_bolt(0)
   play(edit seller, 10.0)
@@ -724,7 +680,7 @@ test "a length that was cut before another print's is sewn back, and that one li
 test "she doesn't sew a length that lies free, while another is over the attached end" {
   set_time_limit(120s)
   var seller = two_yards_apart()
-  lower_until(edit seller, 51)
+  lower_to(edit seller, 51)
   seller.stop()
   play(edit seller, 3.0)
   expect seller.stall.hitch(seller.stall.cloth.stock.cut_lengths()[0]) is none
@@ -766,10 +722,7 @@ test "cloth that's cut, sewn and jerked about at random settles, with every stri
 fn settled_at_random(edit rng: random.Rng) -> Seller {
   var seller = fresh(Finish.all[rng.below(2)])
   if rng.below(3) > 0 {
-    lower_until(
-      edit seller,
-      if rng.below(2) == 0 { 176 + rng.below(40) } else { 1 + rng.below(175) },
-    )
+    lower_to(edit seller, if rng.below(2) == 0 { 176 + rng.below(40) } else { 1 + rng.below(175) })
     seller.cut()
     sell_last_length(edit seller)
   }
@@ -860,7 +813,7 @@ test "she nearly always winds back and lowers an end that has been dragged back 
   for _ in 0..80 {
     var seller = ready()
     seller.set_finish(if rng.below(4) == 0 { :washed } else { :stiff })
-    lower_until(edit seller, 45 + rng.below(20))
+    lower_to(edit seller, 45 + rng.below(20))
     seller.stop()
     play(edit seller, 3.0)
     seller.hand_over(0)

@@ -1,6 +1,6 @@
 import test_tabs { BrowserTab, css, open_tab, wait }
 
-import ./helpers { Twins }
+import ./helpers/twins { Twins }
 
 with test_tabs
 

@@ -1,8 +1,9 @@
 import test_tabs { BrowserTab, css, open_tab, wait }
 
-import ./seller { Move, Seller }
-import ./stage
-import ./stock { BoltId }
+import ../seller { Move, Seller }
+import ../stage
+import ../stock { BoltId }
+import ./playing
 
 // The page, and a seller of the test's own who is told to do the same. The physics is exact, so as
 // long as each move starts from rest, she knows where all the page's cloth lies.
@@ -48,27 +49,26 @@ pub fn Twins.wash(edit self) {
 }
 
 pub fn Twins.lower(edit self) {
-  @tab.click("Lower")
-  @seller.start(:lower)
+  @press("Lower", :lower)
   @settle()
 }
 
 pub fn Twins.fling(edit self) {
-  @tab.click("Fling")
-  @seller.start(:fling)
+  @press("Fling", :fling)
   @settle()
 }
 
 // Presses Lower, and goes on a frame at a time until just so many strips are attached.
 pub fn Twins.lower_to(edit self, strips: Int) {
   @keep_in_step()
-  @press("Lower", :lower)
-  while @seller.stall.attached_strips() < strips {
-    for _ in 0..12 { @seller.step() }
-    wait(25ms)
-  }
-
+  @tab.click("Lower")
+  playing.lower_to(edit @seller, strips, advance: one_frame)
   expect @seller.stall.attached_strips() == strips
+}
+
+fn one_frame(edit seller: Seller) {
+  for _ in 0..12 { seller.step() }
+  wait(25ms)
 }
 
 // Whips the end back over the bolt so that it jams, and leaves Lower on.
