@@ -2,18 +2,14 @@ import random
 import test_tabs { BoundingBox, BrowserTab, css, open_tab, wait }
 
 import ./bolt { Bolt }
+import ./helpers/screen {
+  bolt_button, counts, filled, is_on, is_painted, note, opened, point, scale,
+}
 import ./helpers/twins { Twins }
 import ./stage
 import ./vector { Vector }
 
 with test_tabs
-
-fn opened() -> BrowserTab {
-  tab = open_tab("/")
-  tab.set_frame_rate(30)
-  wait(3s)
-  tab
-}
 
 // The grams of pull and of friction that the gauge shows.
 fn gauge(tab: BrowserTab) -> (Int, Int) {
@@ -27,34 +23,11 @@ fn grams(text: Str, label: Str) -> Int {
   number.replace(",", "").to_int() else panic("not a number")
 }
 
-// How much of one of the page's bars is filled, from 0 to 1.
-fn filled(tab: BrowserTab, row: Str) -> F64 {
-  tab.bounding_box(css("{row} .bar span")).width / tab.bounding_box(css("{row} .bar")).width
-}
-
-// A bolt's wound and unwound strips, as its button gives them. They have to add up to six yards.
-fn counts(tab: BrowserTab, bolt: Int) -> (Int, Int) {
-  text = tab.texts(css(".count"))[bolt]
-  [wound, unwound] =
-    text.words().list().filter_map(word => word.to_int()) else panic("not two numbers")
-  expect wound + unwound == 216
-  (wound, unwound)
-}
-
-fn bolt_button(bolt: Int) -> Text { css(".bolt:nth-child({bolt + 1})") }
-
-fn scale(tab: BrowserTab) -> F64 { tab.bounding_box(css(".cloth")).width / 1280.0 }
-
-// Whether cloth is painted at a point of the stage.
-fn is_covered(tab: BrowserTab, x: F64, y: F64) -> Bool {
-  tab.color_at(css(".cloth"), x * scale(tab), y * scale(tab)).a == 255
-}
-
 test "the first bolt hangs over the counter, and Lower pays it out until it's pressed again" {
   set_time_limit(120s)
   tab = opened()
   expect 15 <= counts(tab, 0).1 <= 42 and counts(tab, 1) == (216, 0)
-  expect is_covered(tab, 520.0, 340.0) and not is_covered(tab, 500.0, 570.0)
+  expect is_painted(tab, 520.0, 340.0) and not is_painted(tab, 500.0, 570.0)
   expect tab.is_disabled("Wind back")
 
   tab.click("Lower")
@@ -64,7 +37,7 @@ test "the first bolt hangs over the counter, and Lower pays it out until it's pr
   stopped = counts(tab, 0)
   wait(1s)
   expect counts(tab, 0) == stopped and 70 <= stopped.1 <= 115
-  expect is_covered(tab, 500.0, 570.0)
+  expect is_painted(tab, 500.0, 570.0)
   expect filled(tab, ".bolt:nth-child(1)").is_near(F64(stopped.0) / 216.0, 0.011)
 
   tab.click("Wind back")
@@ -81,11 +54,11 @@ test "taking another bolt leaves the first one's cloth on the mat, until Start o
   tab.click(bolt_button(2))
   wait(3s)
   expect counts(tab, 0).1 > 54 and counts(tab, 2).1 >= 15
-  expect tab.attribute(bolt_button(2), "aria-pressed") == "true"
+  expect is_on(tab, bolt_button(2))
 
   tab.click("Start over")
   expect counts(tab, 0).0 > 190 and counts(tab, 2) == (216, 0)
-  expect tab.attribute("Washed soft", "aria-pressed") == "true"
+  expect is_on(tab, "Washed soft")
 }
 
 test "looking at each bolt of a fresh stall costs no cloth, even when it's washed" {
@@ -148,13 +121,13 @@ test "the page fits a phone" {
 
   // Both canvases are painted again at their new size.
   wait(100ms)
-  expect tab.color_at(css(".backdrop"), 300.0, 100.0).a == 255 and is_covered(tab, 300.0, 326.0)
+  expect tab.color_at(css(".backdrop"), 300.0, 100.0).a == 255 and is_painted(tab, 300.0, 326.0)
 }
 
 // Where a point of the stage is in the picture's frame, which may crop the canvas.
 fn in_frame(tab: BrowserTab, place: Vector) -> Vector {
   (frame, canvas) = (tab.bounding_box(css(".scene")), tab.bounding_box(css(".cloth")))
-  Vector(canvas.x - frame.x, canvas.y - frame.y) + place * (canvas.width / 1280.0)
+  Vector(canvas.x - frame.x, canvas.y - frame.y) + place * scale(tab)
 }
 
 // Whether all of these points of the stage are at least so many pixels inside the frame.
@@ -177,11 +150,11 @@ test "an upright phone shows all the cloth that's been flung, and a finger can t
   expect furthest.x > 1000.0 and are_in_view(tab, places, 0.0)
 
   (touch, lifted) = (in_frame(tab, furthest), in_frame(tab, furthest - Vector(0.0, 300.0)))
-  expect not is_covered(tab, furthest.x, furthest.y - 300.0)
+  expect not is_painted(tab, furthest.x, furthest.y - 300.0)
   tab.finger_down(css(".scene"), touch.x, touch.y)
   tab.finger_move(css(".scene"), lifted.x, lifted.y)
   wait(1s)
-  expect tab.count(css(".holding")) == 1 and is_covered(tab, furthest.x + 60.0, furthest.y - 290.0)
+  expect tab.count(css(".holding")) == 1 and is_painted(tab, furthest.x + 60.0, furthest.y - 290.0)
 }
 
 test "at any width, the bolt in use and anywhere that cloth can lie are in view, and big enough" {
@@ -376,10 +349,6 @@ test "Sew back is beside Cut at any width, and the keyboard reaches it on a phon
   expect counts(tab, 0) == (216, 0)
 }
 
-fn point(tab: BrowserTab, x: F64, y: F64) {
-  tab.point_at(css(".cloth"), x * scale(tab), y * scale(tab))
-}
-
 test "dragging the cloth pulls it off the bolt, and it falls when it's let go" {
   set_time_limit(120s)
   tab = opened()
@@ -387,15 +356,15 @@ test "dragging the cloth pulls it off the bolt, and it falls when it's let go" {
   tab.pointer_down()
   point(tab, 1100.0, 200.0)
   wait(2s)
-  expect counts(tab, 0).1 > 65 and is_covered(tab, 1090.0, 215.0)
+  expect counts(tab, 0).1 > 65 and is_painted(tab, 1090.0, 215.0)
   tab.pointer_up()
   wait(2s)
-  expect not is_covered(tab, 1090.0, 215.0) and is_covered(tab, 750.0, 580.0)
+  expect not is_painted(tab, 1090.0, 215.0) and is_painted(tab, 750.0, 580.0)
 
   point(tab, 90.0, 232.0)
   tab.pointer_down()
   tab.pointer_up()
-  expect tab.attribute(bolt_button(2), "aria-pressed") == "true"
+  expect is_on(tab, bolt_button(2))
 }
 
 // Presses, moves straight to another point of the stage, and lets go after half a second.
@@ -486,7 +455,7 @@ test "a second finger doesn't take the cloth, and an interruption lets it go" {
   tab.finger_down(css(".cloth"), 500.0 * zoom, 420.0 * zoom)
   tab.finger_down(css(".cloth"), 90.0 * zoom, 232.0 * zoom, finger: 2)
   tab.finger_up(finger: 2)
-  expect tab.count(css(".holding")) == 1 and tab.attribute(bolt_button(0), "aria-pressed") == "true"
+  expect tab.count(css(".holding")) == 1 and is_on(tab, bolt_button(0))
   each(
     tab.cancel_touch(),
     tab.press_in("Start over", "enter"),
@@ -512,12 +481,12 @@ test "the gauge shows a buried fold holding, and then giving to a harder pull" {
   wait(500ms)
   expect tab.texts(css(".force"))[0] == "Pull 60 g"
     and tab.is_visible("Friction is holding this fold.")
-  expect not is_covered(tab, 900.0, 600.0)
+  expect not is_painted(tab, 900.0, 600.0)
   point(tab, 900.0, 630.0)
   expect test_tabs.becomes_true(1s, () => tab.is_visible("The pull wins, and the fold gives."))
   wait(2s)
   tab.pointer_up()
-  expect is_covered(tab, 900.0, 600.0) and tab.count(css(".force")) == 0
+  expect is_painted(tab, 900.0, 600.0) and tab.count(css(".force")) == 0
 }
 
 test "the gauge's friction is the pull that it takes, and is less once the cotton is washed" {
@@ -570,8 +539,6 @@ test "a fold that's under light layers of washed cotton brings up the gauge" {
   expect gauge(tab).0 == 20 and tab.is_visible("Friction is holding this fold.")
 }
 
-fn note(tab: BrowserTab) -> Text { tab.texts(css(".caption p")).join("") }
-
 // Two flings of washed cotton, with the pointer down on the buried fold that's nearest to a spot
 // at the mat's end. Returns where that fold is.
 fn pinched_at_mat_end() -> (BrowserTab, Vector) {
@@ -601,7 +568,7 @@ test "the note says when something's in the way of a fold, until the fold is lif
   point(tab, fold.x - 200.0, fold.y - 200.0)
   wait(1500ms)
   expect note(tab) == "Pinch a buried fold by its pale edge, and tug."
-  expect is_covered(tab, fold.x - 140.0, fold.y - 190.0)
+  expect is_painted(tab, fold.x - 140.0, fold.y - 190.0)
 }
 
 test "a fold that friction is holding says so, for as long as it's held" {
@@ -652,8 +619,6 @@ test "after the end is dragged back over the bolt, Wind back and Lower finish, o
   expect test_tabs.becomes_true(20s, () => not is_on(tab, "Lower"))
   expect counts(tab, 0).1 == 216 or note(tab) == caught
 }
-
-fn is_on(tab: BrowserTab, button: Str) -> Bool { tab.attribute(button, "aria-pressed") == "true" }
 
 // A small page, five seconds after its bolt has jammed.
 fn given_up() -> BrowserTab {

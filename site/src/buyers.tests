@@ -1,10 +1,12 @@
 import test_tabs { BrowserTab, css, open_tab, wait }
 
+import ./helpers/screen { scale }
+
 with test_tabs
 
 // The color at a place on a buyer's canvas, which is 150 by 360 of the stage's pixels.
 fn color_on(tab: BrowserTab, buyer: Str, x: F64, y: F64) -> Text {
-  zoom = tab.bounding_box(css(".cloth")).width / 1280.0
+  zoom = scale(tab)
   color = tab.color_at(css(buyer), x * zoom, y * zoom)
   if color.a == 0 { "none" } else { "{color.r.hex(2)}{color.g.hex(2)}{color.b.hex(2)}" }
 }

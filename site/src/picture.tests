@@ -1,5 +1,6 @@
 import test_tabs { BrowserTab, TestColor, css }
 
+import ./helpers/screen { scale }
 import ./helpers/twins { Twins }
 import ./seller { Move }
 import ./stock { Strip }
@@ -127,7 +128,7 @@ test "each pixel of cloth shows the nearest layer, in that strip's own slice of 
   twins.lower_to(36)
   (tab, shown) = (twins.tab, twins.seller.stall)
   (edges, bolts) = (edges_of(shown), counter.shown_bolts(shown))
-  zoom = tab.bounding_box(css(".cloth")).width / 1280.0
+  zoom = scale(tab)
   var on_counter = [0; 4], below = [0; 4], overlaps = 0
   for x in 0..1280 by 9 {
     for y in 0..680 by 7 {
@@ -150,7 +151,7 @@ test "each pixel of cloth shows the nearest layer, in that strip's own slice of 
 fn check_bolt(twins: Twins) -> Int {
   (tab, shown) = (twins.tab, twins.seller.stall)
   (edges, bolts) = (edges_of(shown), counter.shown_bolts(shown))
-  zoom = tab.bounding_box(css(".cloth")).width / 1280.0
+  zoom = scale(tab)
   first_wound = 216 - shown.wound()
   var hiding_cloth = 0
   for x in 330..580 by 9 {
@@ -206,7 +207,7 @@ test "with 77 strips out, the pale edge has a mark at one yard and at two, and n
   var twins = Twins()
   twins.lower_to(77)
   (tab, shown) = (twins.tab, twins.seller.stall)
-  zoom = tab.bounding_box(css(".cloth")).width / 1280.0
+  zoom = scale(tab)
   marked = List.filled_by(78, at => at).filter(at => {
     color = tab.color_at(css(".cloth"), shown.place(at).x * zoom, shown.place(at).y * zoom)
     (color.r, color.g, color.b) == (255, 255, 255)
@@ -234,7 +235,7 @@ test "a length that's sewn on a bare board is painted in its own slices of the p
   numbers = edges.filter(edge => edge.strip.bolt == 0).map(edge => Int(edge.strip.number))
   expect numbers.sorted() == List.filled_by(77, number => number)
 
-  zoom = tab.bounding_box(css(".cloth")).width / 1280.0
+  zoom = scale(tab)
   var on_board = 0
   for x in 20..340 by 3 {
     for y in 40..200 by 3 {

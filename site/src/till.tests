@@ -1,5 +1,6 @@
 import test_tabs { BrowserTab, css, open_tab, wait }
 
+import ./helpers/screen { bolt_button, count_text, is_painted, note, point, scale }
 import ./helpers/twins { Twins }
 
 with test_tabs
@@ -9,10 +10,7 @@ fn figure(tab: BrowserTab, label: Str) -> Text {
   tab.texts(css(".figures dd"))[at]
 }
 
-fn count(tab: BrowserTab, bolt: Int) -> Text { tab.texts(css(".count"))[bolt] }
-
 fn order(tab: BrowserTab) -> Text { tab.texts(css(".order p")).join("") }
-fn note(tab: BrowserTab) -> Text { tab.texts(css(".caption p")).join("") }
 fn money(tab: BrowserTab) -> (Text, Text) { (figure(tab, "Takings"), figure(tab, "Given away")) }
 
 // What Sell or Sew back says. It mustn't change a figure.
@@ -31,11 +29,11 @@ test "the measure follows the attached end, and Cut is off while there's none" {
   tab = twins.tab
   expect figure(tab, "Measure") == "2 yd 5 in" and not tab.is_disabled("Cut")
   tab.click("Cut")
-  expect figure(tab, "Measure") == "0 yd 0 in" and count(tab, 0) == "139 wound + 77 out"
+  expect figure(tab, "Measure") == "0 yd 0 in" and count_text(tab, 0) == "139 wound + 77 out"
   expect tab.is_disabled("Cut") and tab.attribute("Lower", "aria-pressed") == "false"
   tab.set_frame_rate(30)
   wait(3s)
-  expect figure(tab, "Measure") == "0 yd 15 in" and count(tab, 0) == "124 wound + 92 out"
+  expect figure(tab, "Measure") == "0 yd 15 in" and count_text(tab, 0) == "124 wound + 92 out"
   expect not tab.is_disabled("Cut")
 }
 
@@ -53,27 +51,25 @@ test "the first buyer turns down a yard and an uncut end, and pays for 77 strips
   expect note(tab) != "Cut it off the bolt first." and is_on_mat(tab)
   tab.click("Sell")
   expect money(tab) == ("3,000 F", "5 in") and order(tab).starts_with("Buyer 2 of 8 wants")
-  expect count(tab, 0) == "124 wound + 15 out + 77 sold" and count(tab, 1) == "216 wound + 0 out"
+  expect count_text(tab, 0) == "124 wound + 15 out + 77 sold"
+    and count_text(tab, 1) == "216 wound + 0 out"
   wait(100ms)
   expect not is_on_mat(tab)
 
   tab.click("Start over")
   expect order(tab) == "Buyer 1 of 8 wants 2 yards of Disques" and money(tab) == ("0 F", "0 in")
-  expect count(tab, 0) == "216 wound + 0 out"
+  expect count_text(tab, 0) == "216 wound + 0 out"
 }
 
 // Whether cloth is painted on the mat, under the counter's lip.
-fn is_on_mat(tab: BrowserTab) -> Bool {
-  zoom = tab.bounding_box(css(".cloth")).width / 1280.0
-  tab.color_at(css(".cloth"), 480.0 * zoom, 580.0 * zoom).a == 255
-}
+fn is_on_mat(tab: BrowserTab) -> Bool { is_painted(tab, 480.0, 580.0) }
 
 test "Sell says when her length is under other cloth" {
   set_time_limit(240s)
   tab = open_tab("/")
   tab.set_frame_rate(30)
   for bolt in 0..2 {
-    tab.click(css(".bolt:nth-child({bolt + 1})"))
+    tab.click(bolt_button(bolt))
     tab.click("Lower")
     wait(3s)
   }
@@ -87,15 +83,14 @@ test "a drag goes on through the sale of other cloth, and ends with the sale of 
   twins.lower_to(77)
   twins.cut()
   (tab, is_on_sold) = (twins.tab, each(false, true))
-  zoom = tab.bounding_box(css(".cloth")).width / 1280.0
-  held = twins.seller.stall.place(if is_on_sold { 77 } else { 80 }) * zoom
-  tab.point_at(css(".cloth"), held.x, held.y)
+  held = twins.seller.stall.place(if is_on_sold { 77 } else { 80 })
+  point(tab, held.x, held.y)
   tab.pointer_down()
   expect tab.count(css(".holding")) == 1
   tab.press_in("Sell", "enter")
   expect money(tab) == ("3,000 F", "5 in")
   expect tab.count(css(".holding")) == if is_on_sold { 0 } else { 1 }
-  tab.point_at(css(".cloth"), 900.0 * zoom, 200.0 * zoom)
+  point(tab, 900.0, 200.0)
   wait(1s)
   expect figure(tab, "Measure").starts_with(if is_on_sold { "0 yd 15 in" } else { "1 yd" })
 }
@@ -107,12 +102,12 @@ test "a remnant that's all out is still measured, and its board isn't bare until
   twins.cut()
   tab = twins.tab
   tab.click("Sell")
-  expect money(tab) == ("3,000 F", "138 in") and count(tab, 0) == "0 wound + 6 out + 210 sold"
+  expect money(tab) == ("3,000 F", "138 in") and count_text(tab, 0) == "0 wound + 6 out + 210 sold"
   expect figure(tab, "Measure") == "0 yd 6 in" and not tab.is_disabled("Cut")
   expect note(tab) == "Take hold of the cloth. Pull it, flick it or let it down."
   tab.click("Lower")
   wait(2s)
-  expect count(tab, 0) == "0 wound + 6 out + 210 sold" and tab.is_disabled("Cut")
+  expect count_text(tab, 0) == "0 wound + 6 out + 210 sold" and tab.is_disabled("Cut")
   expect note(tab) == "That board is bare. Take another bolt, or tug a fold."
 }
 
@@ -146,7 +141,7 @@ test "eight who are sent off end the day, and the same Prints no. brings the sam
   expect tab.is_disabled("Sell") and tab.is_disabled("Not today")
   tab.click("Fling")
   wait(2s)
-  expect count(tab, 0) == "111 wound + 105 out" and order(tab).ends_with("864 inches unsold.")
+  expect count_text(tab, 0) == "111 wound + 105 out" and order(tab).ends_with("864 inches unsold.")
 
   tab.click("Start over")
   expect by_bolt(tab, eight_orders(tab)) == first_day
@@ -186,11 +181,11 @@ test "four whole bolts end the day with nothing unsold" {
     numbers = by_bolt(tab, [order(tab)])[0].words().list().filter_map(word => word.to_int())
     [_, _, wanted, bolt] = numbers else panic("that isn't an order")
     yards += wanted
-    tab.click(css(".bolt:nth-child({bolt})"))
+    tab.click(bolt_button(bolt - 1))
     tab.click("Lower")
     expect test_tabs.becomes_true(15s, () => tab.is_disabled("Lower"))
     tab.click("Sell")
-    expect count(tab, bolt - 1) == "0 wound + 0 out + 216 sold"
+    expect count_text(tab, bolt - 1) == "0 wound + 0 out + 216 sold"
     expect served > 0 or money(tab) == ("3,000 F", "144 in")
     expect served == 3 or note(tab) == "That board is bare. Take another bolt."
   }
@@ -211,13 +206,13 @@ test "Sew back mends a cut that was too short, and the buyer then pays for a lon
   twins.cut()
   expect refused(tab) == "She wants 2 yards of Disques." and is_on_mat(tab)
   tab.click("Sew back")
-  expect count(tab, 0) == "216 wound + 0 out" and tab.is_disabled("Sew back")
+  expect count_text(tab, 0) == "216 wound + 0 out" and tab.is_disabled("Sew back")
   expect note(tab) == "Take hold of the cloth. Pull it, flick it or let it down."
   wait(100ms)
   expect not is_on_mat(tab)
   twins.seller.sew_back()
   twins.settle()
-  expect count(tab, 0) == "180 wound + 36 out" and figure(tab, "Measure") == "1 yd 0 in"
+  expect count_text(tab, 0) == "180 wound + 36 out" and figure(tab, "Measure") == "1 yd 0 in"
   expect order(tab) == "Buyer 1 of 8 wants 2 yards of Disques" and money(tab) == ("0 F", "0 in")
 
   twins.lower_to(77)
@@ -234,7 +229,7 @@ test "Sew back works once the day is over, and leaves the summary as it was" {
   twins.cut()
   _ = eight_orders(twins.tab)
   twins.sew_back()
-  expect count(twins.tab, 0) == "180 wound + 36 out"
+  expect count_text(twins.tab, 0) == "180 wound + 36 out"
   expect order(twins.tab)
     == "The day is over. 0 buyers served, 0 F taken, 0 inches given, 864 inches unsold."
 }
@@ -246,11 +241,11 @@ test "Sew back is for the chosen print, and says when that's covered, with or wi
   wait(2s)
   tab.click("Cut")
   expect not tab.is_disabled("Sew back")
-  tab.click(css(".bolt:nth-child(2)"))
+  tab.click(bolt_button(1))
   expect tab.is_disabled("Sew back")
   tab.click("Lower")
   wait(3s)
-  tab.click(css(".bolt:nth-child(1)"))
+  tab.click(bolt_button(0))
   expect refused(tab, button: "Sew back") == "It's under other cloth. Pull it free."
   _ = eight_orders(tab)
   expect tab.count(css(".refusal")) == 0
@@ -285,12 +280,12 @@ test "Sew back takes the cloth out of the player's hand" {
   var twins = Twins()
   twins.cut()
   tab = twins.tab
-  held = twins.seller.stall.place(0) * (tab.bounding_box(css(".cloth")).width / 1280.0)
-  tab.point_at(css(".cloth"), held.x, held.y)
+  held = twins.seller.stall.place(0)
+  point(tab, held.x, held.y)
   tab.pointer_down()
   expect tab.count(css(".holding")) == 1
   tab.press_in("Sew back", "enter")
-  expect tab.count(css(".holding")) == 0 and count(tab, 0) == "216 wound + 0 out"
+  expect tab.count(css(".holding")) == 0 and count_text(tab, 0) == "216 wound + 0 out"
 }
 
 test "a press on a remnant that moves a pixel leaves it on its board, and the sale goes ahead" {
@@ -302,8 +297,7 @@ test "a press on a remnant that moves a pixel leaves it on its board, and the sa
   tab = twins.tab
   for (is_finger, time) in [(true, 500ms), (true, 3s), (false, 500ms), (false, 3s)] {
     if not is_finger { tab.resize(1280, 800) }
-    zoom = tab.bounding_box(css(".cloth")).width / 1280.0
-    (x, y) = (336.0 * zoom, 297.0 * zoom)
+    (x, y) = (336.0 * scale(tab), 297.0 * scale(tab))
     if is_finger {
       tab.finger_down(css(".cloth"), x, y)
       tab.finger_move(css(".cloth"), x, y + 1.0)

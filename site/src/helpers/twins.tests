@@ -4,6 +4,7 @@ import ../seller { Move, Seller }
 import ../stage
 import ../stock { BoltId }
 import ./playing
+import ./screen { bolt_button }
 
 // The page, and a seller of the test's own who is told to do the same. The physics is exact, so as
 // long as each move starts from rest, she knows where all the page's cloth lies.
@@ -96,7 +97,7 @@ pub fn Twins.sew_back(edit self) {
 }
 
 pub fn Twins.take_bolt(edit self, bolt: BoltId) {
-  @tab.click(css(".bolt:nth-child({bolt + 1})"))
+  @tab.click(bolt_button(bolt))
   @seller.take_bolt(bolt)
   @settle()
 }
