@@ -1,5 +1,7 @@
 // Ways to read the page, and to point at its picture. A place is in the stage's 1280 by 680 pixels.
-import test_tabs { BrowserTab, TestColor, css, open_tab, wait }
+import test_tabs { BrowserTab, css, open_tab, wait }
+
+pub const caught = "The cloth is caught on the bolt. Pull it free, or cut it."
 
 // A page whose first bolt has been laid out.
 pub fn opened() -> BrowserTab {
@@ -26,6 +28,18 @@ pub fn counts(tab: BrowserTab, bolt: Int) -> (Int, Int) {
     else panic("not two numbers")
   expect wound + unwound == 216
   (wound, unwound)
+}
+
+// The grams of pull and of friction that the gauge shows.
+pub fn gauge(tab: BrowserTab) -> (Int, Int) {
+  [pull, friction] = tab.texts(css(".force")) else panic("the gauge isn't up")
+  (grams(pull, "Pull"), grams(friction, "Friction"))
+}
+
+fn grams(text: Str, label: Str) -> Int {
+  [first, number, "g"] = text.words().list() else panic("not a force")
+  expect first == label
+  number.replace(",", "").to_int() else panic("not a number")
 }
 
 // How much of one of the page's bars is filled, from 0 to 1.

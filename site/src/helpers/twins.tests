@@ -4,7 +4,7 @@ import ../seller { Move, Seller }
 import ../stage
 import ../stock { BoltId }
 import ./playing
-import ./screen { bolt_button }
+import ./screen { bolt_button, caught, is_on, note }
 
 // The page, and a seller of the test's own who is told to do the same. The physics is exact, so as
 // long as each move starts from rest, she knows where all the page's cloth lies.
@@ -100,4 +100,17 @@ pub fn Twins.take_bolt(edit self, bolt: BoltId) {
   @tab.click(bolt_button(bolt))
   @seller.take_bolt(bolt)
   @settle()
+}
+
+// A small page, five seconds after its bolt has jammed.
+pub fn given_up() -> BrowserTab {
+  var twins = Twins()
+  tab = twins.tab
+  tab.resize(390, 844)
+  twins.jam()
+  wait(4900ms)
+  expect is_on(tab, "Lower") and note(tab) != caught
+  wait(300ms)
+  expect not is_on(tab, "Lower") and note(tab) == caught and tab.count(css(".refusal")) == 1
+  tab
 }
