@@ -348,7 +348,7 @@ fn traded_roughly(seed: Int) -> Game {
     match rng.below(10) {
       0 => game.trader.take_bolt(game.today.order?.bolt else 0)
       1 => game.trader.set_finish(Finish.all[rng.below(2)])
-      2 | 3 | 7 => game.trader.start(Move.all[rng.below(6)])
+      2 | 3 | 7 => game.trader.start(Move.all[rng.below(Move.all.size)])
       4 | 5 if count > 0 => game.trader.hand_over(rng.below(count))
       6 => game.trader.cut()
       else => {}

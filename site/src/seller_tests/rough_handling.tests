@@ -8,14 +8,14 @@ import ../seller { Move, Seller }
 import ../vector { Vector }
 
 // Presses buttons and jerks the cloth about at random, for some twenty seconds.
-fn handled_roughly(seed: Int, moves: [Move]) -> Seller {
+fn handled_roughly(seed: Int) -> Seller {
   var rng = random.new(seed), seller = ready()
   for _ in 0..60 {
     count = seller.stall.cloth.points.size
     match rng.below(8) {
       0 => seller.take_bolt(rng.below(4))
       1 => seller.set_finish(Finish.all[rng.below(2)])
-      2 | 3 => seller.start(moves[rng.below(moves.size)])
+      2 | 3 => seller.start(Move.all[rng.below(Move.all.size)])
       4 | 5 if count > 0 => seller.hand_over(rng.below(count))
       else => {}
     }
@@ -29,19 +29,19 @@ fn handled_roughly(seed: Int, moves: [Move]) -> Seller {
 
 test "after rough handling, the cloth settles with every strip its own length" {
   set_time_limit(300s)
-  expect_to_settle(handled_roughly(each(0..6), Move.all[..5]))
+  expect_to_settle(handled_roughly(each(0..6)))
 }
 
 // These once stretched strips to many yards, and sent them through the mat.
 test "cloth that's jerked into a jam doesn't tear itself apart" {
   set_time_limit(300s)
-  expect_to_settle(handled_roughly(each(4, 82, 118, 169, 353), Move.all))
+  expect_to_settle(handled_roughly(each(4, 82, 118, 169, 353)))
 }
 
 // These once pushed cloth deep into a turning bolt, and into one that was arriving.
 test "cloth that's thrown against a bolt stays outside its turns" {
   set_time_limit(300s)
-  expect_to_settle(handled_roughly(each(102, 216, 362), Move.all))
+  expect_to_settle(handled_roughly(each(102, 216, 362)))
 }
 
 // Each of these once left loose cloth some 20 pixels inside the bolt.

@@ -112,7 +112,7 @@ test "cloth that's cut, sewn and jerked about at random settles, with every stri
     match rng.below(8) {
       0 => seller.take_bolt(rng.below(2))
       1 => seller.set_finish(Finish.all[rng.below(2)])
-      2 | 3 => seller.start(Move.all[rng.below(6)])
+      2 | 3 => seller.start(Move.all[rng.below(Move.all.size)])
       4 if count > 0 => seller.hand_over(rng.below(count))
       5 => seller.cut()
       else => if seller.stall.last_cut() is some(length) and seller.stall.hitch(length) is none {
