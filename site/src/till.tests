@@ -317,3 +317,47 @@ test "a press on a remnant that moves a pixel leaves it on its board, and the sa
   tab.click("Sell")
   expect money(tab) == ("3,000 F", "124 in")
 }
+
+test "with one bolt sold and the others lowered off, the note says that what's left is on the mat" {
+  set_time_limit(480s)
+  tab = Twins().tab
+  tab.resize(390, 844)
+  for bolt in 0..4 {
+    tab.click(bolt_button(bolt))
+    tab.click("Lower")
+    expect test_tabs.becomes_true(15s, () => tab.is_disabled("Lower"))
+    if bolt == 0 { tab.click("Sell") }
+  }
+
+  expect note(tab) == "All that's left is on the mat. Rummage in the pile, or start over."
+  expect money(tab) == ("3,000 F", "144 in")
+}
+
+test "the rest of a bolt is sold from on top of a cut length, which then goes on the bare board" {
+  set_time_limit(480s)
+  var twins = Twins()
+  tab = twins.tab
+  tab.resize(390, 844)
+  twins.lower_to(78)
+  twins.cut()
+  twins.lower()
+  tab.click("Sell")
+  expect money(tab) == ("3,000 F", "66 in") and count_text(tab, 0) == "0 wound + 78 out + 138 sold"
+  tab.click("Sew back")
+  wait(6s)
+  expect count_text(tab, 0) == "52 wound + 26 out + 138 sold"
+}
+
+test "a new Prints no. renames a waiting buyer's print, and draws the next buyer's order" {
+  set_time_limit(240s)
+  var twins = Twins()
+  twins.lower_to(78)
+  twins.cut()
+  tab = twins.tab
+  tab.type("Prints no.", "29")
+  tab.press("enter")
+  expect order(tab) == "Buyer 1 of 8 wants 2 yards of Hirondelles"
+  tab.click("Sell")
+  expect money(tab) == ("3,000 F", "6 in")
+  expect order(tab) == "Buyer 2 of 8 wants 3 yards of Hirondelles"
+}

@@ -91,3 +91,19 @@ test "the note never says that a free bolt is caught" {
     },
   )
 }
+
+test "a pull frees a bolt that she has given up on, and Lower then takes all of it off" {
+  set_time_limit(480s)
+  tab = given_up()
+  expect counts(tab, 0) == (153, 63)
+  wait(2s)
+  point(tab, 450.0, 240.0)
+  tab.pointer_down()
+  point(tab, 900.0, 150.0)
+  wait(1s)
+  tab.pointer_up()
+  wait(6s)
+  tab.click("Lower")
+  expect test_tabs.becomes_true(15s, () => not is_on(tab, "Lower"))
+  expect counts(tab, 0) == (0, 216)
+}

@@ -122,3 +122,33 @@ test "a second finger doesn't take the cloth, and an interruption lets it go" {
   wait(200ms)
   expect tab.count(css(".holding")) == 0
 }
+
+test "switching to another tab takes the cloth out of the hand, though the button stays down" {
+  set_time_limit(240s)
+  tab = Twins().tab
+  point(tab, 500.0, 420.0)
+  tab.pointer_down()
+  point(tab, 1100.0, 200.0)
+  wait(1s)
+  expect tab.count(css(".holding")) == 1
+  tab.hide()
+  tab.show()
+  expect tab.count(css(".holding")) == 0
+  wait(6s)
+  settled = counts(tab, 0)
+  point(tab, 600.0, 100.0)
+  wait(1s)
+  expect counts(tab, 0) == settled
+}
+
+test "a bolt that has been touched stays still as it's washed, and a fling then unwinds it" {
+  set_time_limit(240s)
+  tab = Twins().tab
+  drag_and_hold(tab, Vector(310.0, 268.0), Vector(310.0, 269.0))
+  tab.click("Washed soft")
+  wait(6s)
+  expect counts(tab, 0) == (180, 36)
+  tab.click("Fling")
+  wait(6s)
+  expect counts(tab, 0).1 > 100
+}
