@@ -15,17 +15,16 @@ const fastest_recovery = 0.6
 const margin = 1.5
 
 pub data Contact {
-  // This tells a contact from the others, from one step to the next.
-  key: (u32, u32),
   joint: u32,
   normal: Vector,
 
   // How fast the joint may still close in.
   room: F64,
 
-  // What the joint presses on: a share of the way along a strip, or the bolt, or else the stall.
+  // What the joint presses on: a share of the way along a strip, or a solid, or else the bolt.
   strip: u32? = none,
   share: F64 = 0.0,
+  solid: Solid? = none,
   lever: Vector = Vector {},
 
   // The force across the contact, and the friction along it.
@@ -33,32 +32,44 @@ pub data Contact {
   rub: F64 = 0.0,
 }
 
-// The same contact with the same forces, once a length has been taken away, unless it touched that.
-pub fn Contact.without(self, gone: Length) -> Contact? {
-  joint = try gone.renumbered(@joint)
-  strip = @strip else {
-    rank = @key.1 - 2 * @joint
-    return Contact { ..self, key: (u32(joint), u32(2 * joint + rank)), joint: u32(joint) }
-  }
-
-  other = try gone.renumbered(strip)
-  key = (u32(max(joint, other)), u32(2 * min(joint, other) + @key.1 % 2))
-  Contact { ..self, key, joint: u32(joint), strip: u32(other) }
+// Whether these are one contact, in two steps.
+pub fn Contact.is_same_as(self, other: Contact) -> Bool {
+  @joint == other.joint and @strip == other.strip and @solid == other.solid
 }
 
-// The contacts come in the order of their keys.
+// This is the order that `find` works in. It's the same in every step, so `pressing.carry_over` can
+// pair off two steps' contacts in one pass.
+pub fn Contact.comes_before(self, other: Contact) -> Bool {
+  if @later() != other.later() { return @later() < other.later() }
+  if @earlier() != other.earlier() { return @earlier() < other.earlier() }
+  if @strip is not none { @joint < other.joint } else { @solid_rank() < other.solid_rank() }
+}
+
+// Where the joint and the strip are in the chain. With no strip, both are the joint, so those
+// contacts come after all that it has with earlier cloth.
+fn Contact.later(self) -> u32 { max(@joint, @strip else @joint) }
+fn Contact.earlier(self) -> u32 { min(@joint, @strip else @joint) }
+
+// The bolt comes after the solids.
+fn Contact.solid_rank(self) -> Int {
+  if @solid is some(solid) { Int(solid) } else { Solid.all.size }
+}
+
+// The same contact with the same forces, once a length has been taken away, unless it touched that.
+// The joints that are left keep their order, and so their contacts do too.
+pub fn Contact.without(self, gone: Length) -> Contact? {
+  joint = u32(try gone.renumbered(@joint))
+  strip = @strip else return Contact { ..self, joint }
+  Contact { ..self, joint, strip: u32(try gone.renumbered(strip)) }
+}
+
+// The contacts come sorted by `comes_before`.
 pub fn find(motion: Motion, pose: Pose) -> List<Contact> {
   var found = List<Contact>()
   for later, near in nearby_strips(motion) {
     for earlier in near {
-      key = u32(2 * earlier)
-      if with_strip(motion, earlier, later, (u32(later), key)) is some(contact) {
-        found.push(contact)
-      }
-
-      if with_strip(motion, later, earlier, (u32(later), key + 1)) is some(contact) {
-        found.push(contact)
-      }
+      if with_strip(motion, earlier, later) is some(contact) { found.push(contact) }
+      if with_strip(motion, later, earlier) is some(contact) { found.push(contact) }
     }
 
     add_solids(edit found, motion, later, pose)
@@ -83,7 +94,7 @@ fn room_for(gap: F64) -> F64 {
   if gap > 0.0 { gap } else { max(gap * recovery, -fastest_recovery) }
 }
 
-fn with_strip(motion: Motion, joint: Size, strip: Size, key: (u32, u32)) -> Contact? {
+fn with_strip(motion: Motion, joint: Size, strip: Size) -> Contact? {
   if not motion.woven[strip] or joint + 1 == strip { return none }
   (place, start, end) = (motion.places[joint], motion.places[strip - 1], motion.places[strip])
   level = place.share_along(start, end)
@@ -93,7 +104,6 @@ fn with_strip(motion: Motion, joint: Size, strip: Size, key: (u32, u32)) -> Cont
   closing = (motion.velocities[strip] - motion.velocities[joint]).dot(clearing.normal)
   if clearing.distance > margin + max(closing, 0.0) { return none }
   Contact {
-    key,
     joint: u32(joint),
     normal: clearing.normal,
     room: room_for(clearing.distance),
@@ -116,26 +126,23 @@ fn is_nearer_another(motion: Motion, place: Vector, strip: Size, level: F64) -> 
 fn add_solids(edit found: List<Contact>, motion: Motion, joint: Size, pose: Pose) {
   place = motion.places[joint]
   reach = cloth_thickness / 2.0 + margin + motion.velocities[joint].length()
-  for rank, solid in Solid.all {
+  for solid in Solid.all {
     clearing = solid.clearing(place)
-    if clearing.distance < reach { found.push(with_solid(joint, rank, clearing)) }
+    if clearing.distance < reach { found.push(with_solid(joint, clearing, solid: solid)) }
   }
 
   clearing = pose.clearing(place)
   if clearing.distance < reach and (joint + 1 < motion.places.size or motion.root is none) {
-    found.push(Contact {
-      ..with_solid(joint, Solid.all.size, clearing),
-      lever: pose.surface_lever(place),
-    })
+    found.push(with_solid(joint, clearing, lever: pose.surface_lever(place)))
   }
 }
 
-fn with_solid(joint: Size, rank: Size, clearing: Clearing) -> Contact {
+fn with_solid(
+  joint: Size,
+  clearing: Clearing,
+  solid: Solid? = none,
+  lever: Vector = Vector {},
+) -> Contact {
   room = room_for(clearing.distance - cloth_thickness / 2.0)
-  Contact {
-    key: (u32(joint), u32(2 * joint + rank)),
-    joint: u32(joint),
-    normal: clearing.normal,
-    room,
-  }
+  Contact { joint: u32(joint), normal: clearing.normal, room, solid, lever }
 }

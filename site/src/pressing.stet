@@ -12,12 +12,12 @@ const sponginess = 0.02
 const smooth_grip = 0.2
 
 // Starts each contact with the forces that it had a step ago, so a pile doesn't have to find its
-// balance afresh.
+// balance afresh. Both lists are sorted by `comes_before`.
 pub fn carry_over(edit touching: List<Contact>, earlier: [Contact], edit motion: Motion) {
   var at = 0
   for edit contact in touching {
-    while at < earlier.size and earlier[at].key < contact.key { at += 1 }
-    if at == earlier.size or earlier[at].key != contact.key { continue }
+    while at < earlier.size and earlier[at].comes_before(contact) { at += 1 }
+    if at == earlier.size or not earlier[at].is_same_as(contact) { continue }
     (contact.push, contact.rub) = (earlier[at].push, earlier[at].rub)
     apply(contact, contact.push, contact.rub, edit motion)
   }
