@@ -18,9 +18,9 @@ pub view Caption() {
 
   // The advice that's showing while cloth is held, which may be behind the latest.
   var kept: Literal? = none
-  live latest = advice(market.trader.stall)
-  live pinch = if market.refusal is none { market.trader.stall.hand?.pinched_at } else { none }
-  live tug = market.trader.stall.tug()
+  live latest = advice(market.seller.stall)
+  live pinch = if market.refusal is none { market.seller.stall.hand?.pinched_at } else { none }
+  live tug = market.seller.stall.tug()
   live words = if market.refusal is some(reason) {
     explanation(reason)
   } else {

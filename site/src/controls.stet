@@ -16,12 +16,12 @@ pub view Moves() {
     <div class="row" role="group" aria-label="The seller's moves">
       <button
         class="primary"
-        disabled={not market.trader.can_make(:fling)}
+        disabled={not market.seller.can_make(:fling)}
         on.click={market.start(:fling)}
       >
         <Icon name={icons.wind}/>"Fling"
       </button>
-      <button disabled={not market.trader.can_make(:snap)} on.click={market.start(:snap)}>
+      <button disabled={not market.seller.can_make(:snap)} on.click={market.start(:snap)}>
         <Icon name={icons.activity}/>"Snap"
       </button>
       <Toggle move={:lower}><Icon name={icons.arrow_down}/>"Lower"</Toggle>
@@ -31,7 +31,7 @@ pub view Moves() {
     <div class="segmented" role="group" aria-label="The cotton">
       for finish in Finish.all {
         <button
-          aria-pressed={market.trader.stall.finish == finish}
+          aria-pressed={market.seller.stall.finish == finish}
           on.click={market.set_finish(finish)}
         >
           {finish.label}
@@ -43,11 +43,11 @@ pub view Moves() {
 
 // A move that goes on until it's done, or its button is pressed again.
 view Toggle(move: Move, children: view()) {
-  live is_on = market.trader.move == move
+  live is_on = market.seller.move == move
 
   <button
     aria-pressed={@is_on}
-    disabled={not @is_on and not market.trader.can_make(move)}
+    disabled={not @is_on and not market.seller.can_make(move)}
     on.click={market.toggle(move)}
   >
     children()
@@ -62,13 +62,13 @@ pub view Bolts() {
 
 view BoltButton(bolt: BoltId) {
   live print = market.designs[bolt]
-  live wound = market.trader.stall.cloth.stock.wound[bolt]
-  live unwound = market.trader.stall.cloth.stock.unwound(bolt)
-  live sold = market.trader.stall.cloth.stock.sold_from(bolt)
+  live wound = market.seller.stall.cloth.stock.wound[bolt]
+  live unwound = market.seller.stall.cloth.stock.unwound(bolt)
+  live sold = market.seller.stall.cloth.stock.sold_from(bolt)
 
   <button
     class="plain bolt"
-    aria-pressed={market.trader.stall.chosen == bolt}
+    aria-pressed={market.seller.stall.chosen == bolt}
     on.click={market.take_bolt(bolt)}
   >
     <Swatch key={market.seed} print={@print}/>

@@ -43,11 +43,11 @@ pub fn Day.inches_given(self) -> Int {
 }
 
 // Serves the buyer who's waiting, and brings the next.
-pub fn Day.sell(edit self, edit trader: Seller, seed: Int) fails Refusal {
+pub fn Day.sell(edit self, edit seller: Seller, seed: Int) fails Refusal {
   require @order is not none
-  spec was = old trader.stall.cloth
+  spec was = old seller.stall.cloth
   claim if old @order is some(order) { succeeds == (orders.length_for(was, order) is not none) }
-  claim if fails { identical(self, old self) and identical(trader, old trader) }
+  claim if fails { identical(self, old self) and identical(seller, old seller) }
 
   // She pays for her own order, and the length that's booked to her is the one that leaves the mat.
   // It's in one piece, and no other length was over it.
@@ -56,17 +56,17 @@ pub fn Day.sell(edit self, edit trader: Seller, seed: Int) fails Refusal {
       and @sales == old @sales + [sale]
       and old @order == sale.order
       and orders.length_for(was, sale.order) == sale.length
-      and stock.has_sold(was.stock, trader.stall.cloth.stock, sale.length)
+      and stock.has_sold(was.stock, seller.stall.cloth.stock, sale.length)
       and cover.lies_free(was.stock.joints, was.points, sale.length)
   }
 
-  claim if succeeds { has_moved_on(old self, self, trader.stall) }
+  claim if succeeds { has_moved_on(old self, self, seller.stall) }
 
   order = @order else panic("the day has ended")
   length =
-    orders.length_for(trader.stall.cloth, order) else fail orders.refusal_of(trader.stall, order)
-  trader.sell(length)
-  (@buyer, @order) = after(@buyer, trader.stall, seed)
+    orders.length_for(seller.stall.cloth, order) else fail orders.refusal_of(seller.stall, order)
+  seller.sell(length)
+  (@buyer, @order) = after(@buyer, seller.stall, seed)
   @sales.push(Sale { order, length })
 }
 

@@ -16,7 +16,7 @@ pub const last_seed = 9999
 // A slow device shows slow motion, which is better than falling further and further behind.
 const longest_frame_ms = 34.0
 
-pub var trader = Seller()
+pub var seller = Seller()
 pub var today = Day()
 pub var seed: Seed = 4
 pub live designs = prints.from_seed(@seed)
@@ -39,41 +39,41 @@ data Grip { pointer: Int, offset: Vector }
 var grip: Grip? = none
 
 // A button that's pressed in the middle of a drag takes the cloth out of the player's hand.
-pub live is_holding = @grip is not none and @trader.move is none and @trader.stall.hand is not none
+pub live is_holding = @grip is not none and @seller.move is none and @seller.stall.hand is not none
 pub live hand_offset = if @is_holding { @grip?.offset else Vector {} } else { Vector {} }
 
 pub fn advance(milliseconds: F64) {
-  if @trader.is_at_rest { return }
+  if @seller.is_at_rest { return }
   @steps_owed += min(milliseconds, longest_frame_ms) * F64(stage.steps_per_second) / 1000.0
-  was_caught = @trader.hold == :caught
+  was_caught = @seller.hold == :caught
   while @steps_owed >= 1.0 {
-    @trader.step()
+    @seller.step()
     @steps_owed -= 1.0
   }
 
-  if @trader.hold == :caught and not was_caught { explain(:caught) }
+  if @seller.hold == :caught and not was_caught { explain(:caught) }
 }
 
 pub fn start(move: Move) {
-  @trader.start(move)
+  @seller.start(move)
   forget_catch()
 }
 
 fn forget_catch() {
-  if @refusal == :caught and @trader.hold != :caught { @refusal = none }
+  if @refusal == :caught and @seller.hold != :caught { @refusal = none }
 }
 
 pub fn toggle(move: Move) {
-  if @trader.move == move { @trader.stop() } else { start(move) }
+  if @seller.move == move { @seller.stop() } else { start(move) }
 }
 
 pub fn cut() {
-  @trader.cut()
+  @seller.cut()
   @refusal = none
 }
 
 pub fn sew_back() {
-  @trader.sew_back() catch hitch {
+  @seller.sew_back() catch hitch {
     explain(:no_seam(hitch))
     return
   }
@@ -83,7 +83,7 @@ pub fn sew_back() {
 
 pub fn sell() {
   gone = Departure { buyer: @today.buyer, bought: @today.order?.bolt else return }
-  @today.sell(edit @trader, @seed) catch reason {
+  @today.sell(edit @seller, @seed) catch reason {
     explain(:no_sale(reason))
     return
   }
@@ -102,7 +102,7 @@ action explain(reason: Reason) {
 pub fn send_off() {
   if @today.order is none { return }
   see_off(Departure { buyer: @today.buyer, bought: none })
-  @today.send_off(@trader.stall, @seed)
+  @today.send_off(@seller.stall, @seed)
 }
 
 // The style sheet has her out of the picture by the time that this ends.
@@ -116,11 +116,11 @@ action see_off(gone: Departure) {
 }
 
 pub fn take_bolt(bolt: BoltId) {
-  @trader.take_bolt(bolt)
+  @seller.take_bolt(bolt)
   forget_catch()
 }
 
-pub fn set_finish(finish: Finish) { @trader.set_finish(finish) }
+pub fn set_finish(finish: Finish) { @seller.set_finish(finish) }
 pub fn set_seed(chosen: Seed) { @seed = chosen }
 
 // This skips ahead by less than a whole lap, so it never lands on the same prints.
@@ -129,26 +129,26 @@ pub fn shuffle_prints() {
 }
 
 pub fn start_over() {
-  finish = @trader.stall.finish
-  (@trader, @today, @refusal, @leaving) = (Seller(), Day(), none, [])
-  @trader.set_finish(finish)
+  finish = @seller.stall.finish
+  (@seller, @today, @refusal, @leaving) = (Seller(), Day(), none, [])
+  @seller.set_finish(finish)
 }
 
 pub fn press(pointer: Int, place: Vector) {
   if @is_holding { return }
-  picked = picking.pick(@trader.stall, place) else return
+  picked = picking.pick(@seller.stall, place) else return
   match picked {
     :spare_bolt(bolt) => take_bolt(bolt)
     :joint(joint) => {
-      @grip = Grip { pointer, offset: place - @trader.stall.place(joint) }
-      @trader.hand_over(joint)
+      @grip = Grip { pointer, offset: place - @seller.stall.place(joint) }
+      @seller.hand_over(joint)
       @refusal = none
     }
   }
 }
 
 pub fn drag(pointer: Int, place: Vector) {
-  if @grip is some(grip) and grip.pointer == pointer { @trader.guide_hand(place - grip.offset) }
+  if @grip is some(grip) and grip.pointer == pointer { @seller.guide_hand(place - grip.offset) }
 }
 
 pub fn lift(pointer: Int) {
@@ -156,7 +156,7 @@ pub fn lift(pointer: Int) {
 }
 
 fn let_go() {
-  if @is_holding { @trader.stop() }
+  if @is_holding { @seller.stop() }
   @grip = none
 }
 

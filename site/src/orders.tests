@@ -84,18 +84,18 @@ fn most_asked(stall: Stall) -> Int {
 
 test "a buyer asks for as much as there is in one piece, and no more" {
   set_time_limit(120s)
-  var trader = Seller()
-  lower_to(edit trader, 108)
-  expect most_asked(trader.stall) == 4
+  var seller = Seller()
+  lower_to(edit seller, 108)
+  expect most_asked(seller.stall) == 4
 
   // That leaves 108 cut and 108 on the bolt, some of which is soon its attached end.
-  trader.cut()
-  expect most_asked(trader.stall) == 3
-  lower_to(edit trader, 20)
-  length = length_for(trader.stall.cloth, Order { bolt: 0, yards: 3 }) else panic("it's covered")
-  trader.sell(length)
-  expect most_asked(trader.stall) == 3
-  lower_to(edit trader, 50)
-  trader.cut()
-  expect most_asked(trader.stall) == 1
+  seller.cut()
+  expect most_asked(seller.stall) == 3
+  lower_to(edit seller, 20)
+  length = length_for(seller.stall.cloth, Order { bolt: 0, yards: 3 }) else panic("it's covered")
+  seller.sell(length)
+  expect most_asked(seller.stall) == 3
+  lower_to(edit seller, 50)
+  seller.cut()
+  expect most_asked(seller.stall) == 1
 }

@@ -1,9 +1,9 @@
 import ./seller { Seller }
 
 test "a press finds the hanging cloth, each bolt in the stack, or nothing" {
-  var trader = Seller()
-  for _ in 0..2000 { trader.step() }
-  shown = trader.stall
+  var seller = Seller()
+  for _ in 0..2000 { seller.step() }
+  shown = seller.stall
   expect pick(shown, shown.place(5)) == Pick.joint(5)
   expect pick(shown, shown.place(4).toward(shown.place(5), 0.5) + depth * 0.8) == Pick.joint(5)
   expect pick(shown, shown.place(0) + Vector(0.0, 30.0)) == Pick.joint(0)

@@ -35,7 +35,7 @@ pub view Scene() {
   fn follow(event: PointerEvent) {
     market.drag(event.id, place_of(event))
     if not market.is_holding {
-      @is_over_cloth = picking.pick(market.trader.stall, place_of(event)) is not none
+      @is_over_cloth = picking.pick(market.seller.stall, place_of(event)) is not none
     }
   }
 
@@ -86,13 +86,13 @@ fn animate(canvas: HTMLCanvasElement) {
   loop {
     if fit(canvas) or @is_stale {
       Picture { pen, zoom: zoom_of(canvas), fabrics: @fabrics }.paint(
-        market.trader.stall, market.hand_offset,
+        market.seller.stall, market.hand_offset,
       )
       @is_stale = false
     }
 
     now = await Window.next_frame()
-    if not market.trader.is_at_rest { @is_stale = true }
+    if not market.seller.is_at_rest { @is_stale = true }
     market.advance(now - last_frame)
     last_frame = now
   }

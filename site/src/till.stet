@@ -8,7 +8,7 @@ import ./orders { Order }
 import ./stock { strips_per_yard }
 
 pub view Till() {
-  live attached = market.trader.stall.attached_strips()
+  live attached = market.seller.stall.attached_strips()
   live is_closed = market.today.order is none
 
   <div class="till">
@@ -23,10 +23,10 @@ pub view Till() {
       <Figure label="Given away">"{market.today.inches_given()} in"</Figure>
     </dl>
     <div class="row" role="group" aria-label="Selling">
-      <button disabled={not market.trader.can_cut()} on.click={market.cut()}>
+      <button disabled={not market.seller.can_cut()} on.click={market.cut()}>
         <Icon name={icons.scissors}/>"Cut"
       </button>
-      <button disabled={not market.trader.can_sew()} on.click={market.sew_back()}>
+      <button disabled={not market.seller.can_sew()} on.click={market.sew_back()}>
         <Icon name={icons.spool}/>"Sew back"
       </button>
       <button disabled={@is_closed} on.click={market.sell()}>
@@ -50,7 +50,7 @@ view Wanted(order: Order) {
 view Summary() {
   live served = market.today.sales.size.with_noun("buyer", "buyers")
   live given = market.today.inches_given().with_noun("inch", "inches")
-  live unsold = market.trader.stall.cloth.stock.unsold().with_noun("inch", "inches")
+  live unsold = market.seller.stall.cloth.stock.unsold().with_noun("inch", "inches")
 
   <p class="summary">
     <strong>"The day is over."</strong>" "
