@@ -10,14 +10,26 @@ import ./stall { Hitch, Stall }
 import ./stock { BoltId, Length }
 import ./vector { Vector }
 
-pub type Move = present | fling | snap | lower | wind_back | tug
+// In some moves she only turns the bolt, and in the others she has a hand on the cloth.
+pub table Move | only_turns_bolt: Bool {
+  lay_out | true
+  fling | false
+  snap | false
+  lower | true
+  wind_back | true
+  tug | false
+}
 
 // Why she's holding a bolt still: it had settled and its cloth has only been touched, or she has
 // given up turning it.
 pub type Hold = touched | caught
 
 // This many strips hang over the counter's edge when a bolt is first laid out.
-const presented_strips = 26
+const strips_laid_out = 26
+
+// Setting a bolt down may flop it once more, which frees up to this many strips of a full one. So
+// Wind back is only offered for an end that's longer than she could have left it.
+const most_strips_per_flop = 16
 
 // Above cut cloth she stops at this many, so that the end hangs clear of it. Setting the bolt down
 // may take two back, which still leaves an end to hold.
@@ -31,7 +43,7 @@ const least_stir = 0.3
 
 pub type Seller {
   pub readonly stall: Stall = Stall(),
-  pub readonly move: Move? = :present,
+  pub readonly move: Move? = :lay_out,
   pub readonly is_at_rest: Bool = false,
   pub readonly hold: Hold? = none,
 
@@ -46,7 +58,7 @@ pub type Seller {
   steps_stuck: Int = 0,
 }
   // She minds a bolt while she lays it out, and until the player pulls or asks for a move.
-  claim if @move == :present { @is_minding_bolt }
+  claim if @move == :lay_out { @is_minding_bolt }
   claim every pub method except [start, guide_hand] {
     if old @is_minding_bolt { @is_minding_bolt }
   }
@@ -65,24 +77,26 @@ pub type Seller {
 
 pub fn Seller.new() -> Seller { Seller {} }
 
+fn Seller.is_turning_bolt(self) -> Bool { @move is some(move) and move.only_turns_bolt }
+
 pub fn Seller.can_make(self, move: Move) -> Bool {
   match move {
-    :present | :lower => not @stall.is_bare()
+    :lay_out | :lower => not @stall.is_bare()
     :fling | :snap => @stall.has_bolt() and @stall.free_end() is not none
     :tug => @stall.has_pile()
-    :wind_back => @stall.attached_strips() > presented_strips + 16
+    :wind_back => @stall.attached_strips() > strips_laid_out + most_strips_per_flop
   }
 }
 
 pub fn Seller.start(edit self, move: Move) {
   if not @can_make(move) { return }
   @stop()
-  (@move, @is_minding_bolt, @hold) = (move, move == :present, none)
+  (@move, @is_minding_bolt, @hold) = (move, move == :lay_out, none)
   @furthest_wound = @stall.wound()
 }
 
 pub fn Seller.stop(edit self) {
-  if @move is some(:present | :lower | :wind_back) { @stall.steady_bolt() }
+  if @is_turning_bolt() { @stall.steady_bolt() }
   (@move, @steps, @steps_stuck, @is_at_rest) = (none, 0, 0, false)
   @stall.feed = none
   @stall.let_go()
@@ -98,7 +112,7 @@ pub fn Seller.take_bolt(edit self, bolt: BoltId) {
 // A bare board has nothing to lay out, but she still stops holding it.
 fn Seller.lay_out(edit self) {
   @hold = none
-  @start(:present)
+  @start(:lay_out)
 }
 
 pub fn Seller.can_cut(self) -> Bool { @stall.attached_strips() > 0 }
@@ -131,15 +145,15 @@ pub fn Seller.sew_back(edit self) fails Hitch {
   @lay_out()
 }
 
-// Her move goes on through a sale, unless she had hold of the length that's gone.
+// Her move goes on through a sale, unless she was pinching the length that's gone.
 pub fn Seller.sell(edit self, length: Length) {
   proved require stock.is_cut_length(@stall.cloth.stock, length)
   proved require cover.lies_free(@stall.cloth.stock.joints, @stall.cloth.points, length)
   claim stock.has_sold(old @stall.cloth.stock, @stall.cloth.stock, length)
 
-  had_hold = @stall.hand is not none
+  was_pinching = @stall.hand is not none
   @stall.sell(length)
-  if had_hold and @stall.hand is none { @stop() }
+  if was_pinching and @stall.hand is none { @stop() }
   @wake()
 }
 
@@ -153,7 +167,7 @@ fn Seller.wake(edit self) {
   @last_seen.clear()
 }
 
-// She leaves off whatever she's doing when the player takes hold.
+// She leaves off whatever she's doing when the player pinches the cloth.
 pub fn Seller.hand_over(edit self, joint: Size) {
   claim if old @is_at_rest { @hold is not none }
 
@@ -194,14 +208,14 @@ pub fn Seller.step(edit self) {
   }
 
   if @is_at_rest { return }
-  if @needs_presenting() { @start(:present) }
+  if @needs_laying_out() { @start(:lay_out) }
   if @move is some(move) and @stall.has_bolt() and not @carry_on(move) { @stop() }
 
   // She shakes a stuck end for half of each second, and lets it fall in between.
   if @steps_stuck % steps_per_second >= steps_per_second / 2 { @stall.shake_end() }
   arrival = copy @stall.arrival
   @stall.step(keeps_tail: @is_minding_bolt, holds_bolt: @hold is not none)
-  if @move is some(:present | :lower | :wind_back) { @watch_bolt(@stall.arrival != arrival) }
+  if @is_turning_bolt() { @watch_bolt(@stall.arrival != arrival) }
   @steps += 1
   if @steps % (steps_per_second / 2) == 0 { @look_for_rest() }
 }
@@ -222,13 +236,13 @@ fn Seller.watch_bolt(edit self, is_arriving: Bool) {
 }
 
 // If she was interrupted as she laid a bolt out, there would be no end to take hold of.
-fn Seller.needs_presenting(self) -> Bool {
+fn Seller.needs_laying_out(self) -> Bool {
   @move is none
     and @stall.hand is none
     and @hold is none
     and @stall.wound() > 0
     and not @stall.bolt.is_on_last_face()
-    and @stall.attached_strips() < presented_strips / 2
+    and @stall.attached_strips() < strips_laid_out / 2
 }
 
 fn Seller.look_for_rest(edit self) {
@@ -244,9 +258,9 @@ fn Seller.look_for_rest(edit self) {
 fn Seller.carry_on(edit self, move: Move) -> Bool {
   seconds = F64(@steps) / F64(steps_per_second)
   match move {
-    :present => @turn_bolt(steady_feed) and not @is_laid_out()
+    :lay_out => @turn_bolt(steady_feed) and not @is_laid_out()
     :lower => @turn_bolt(steady_feed)
-    :wind_back => @turn_bolt(-steady_feed) and @stall.attached_strips() > presented_strips
+    :wind_back => @turn_bolt(-steady_feed) and @stall.attached_strips() > strips_laid_out
     :fling => @fling(seconds)
     :snap => @snap(seconds)
     :tug => @tug(seconds)
@@ -255,7 +269,7 @@ fn Seller.carry_on(edit self, move: Move) -> Bool {
 
 fn Seller.is_laid_out(self) -> Bool {
   is_mat_empty = @stall.cloth.stock.cut_lengths().is_empty()
-  enough = if is_mat_empty { presented_strips } else { strips_above_cloth }
+  enough = if is_mat_empty { strips_laid_out } else { strips_above_cloth }
   @stall.attached_strips() >= enough or @stall.bolt.is_on_last_face()
 }
 
@@ -265,7 +279,7 @@ fn Seller.turn_bolt(edit self, feed: F64) -> Bool {
 }
 
 // Takes the free end, or the cloth a yard from the bolt if the end is down in the pile.
-fn Seller.take_hold(edit self) {
+fn Seller.pinch_end(edit self) {
   if @stall.hand is none and @stall.free_end() is some(hem) {
     reach = if @stall.is_attached() { stock.strips_per_yard } else { 0 }
     @stall.pinch(max(hem, @stall.cloth.points.size - 1 - reach))
@@ -276,7 +290,7 @@ fn Seller.take_hold(edit self) {
 fn Seller.fling(edit self, seconds: F64) -> Bool {
   swing = seconds / 0.6
   if swing < 1.0 {
-    @take_hold()
+    @pinch_end()
     @stall.move_hand(Vector(450.0 + 560.0 * swing, 380.0 - 250.0 * (0.65 * pi * swing).sin()))
   } else {
     @stall.let_go()
@@ -288,7 +302,7 @@ fn Seller.fling(edit self, seconds: F64) -> Bool {
 
 // She draws the cloth out level, and cracks her wrist to send ripples down it.
 fn Seller.snap(edit self, seconds: F64) -> Bool {
-  @take_hold()
+  @pinch_end()
   shaking = seconds - 0.9
   if shaking < 0.0 {
     @stall.move_hand(Vector(480.0, 420.0).toward(Vector(960.0, 290.0), min(seconds / 0.7, 1.0)))

@@ -78,7 +78,7 @@ test "a bolt that's laid out stops with a short end, whatever is on the mat or i
 // How many strips are out when the cloth is let go, and once the bolt has stopped.
 fn out_after(pull: fn(edit Seller), finish: Finish, seconds_after_laying_out: F64) -> (Int, Int) {
   var seller = Seller()
-  while seller.move == :present { seller.step() }
+  while seller.move == :lay_out { seller.step() }
   play(edit seller, seconds_after_laying_out)
   seller.set_finish(finish)
   pull(edit seller)

@@ -16,7 +16,7 @@ fn expect_clean_sewing(edit seller: Seller) {
   lengths = before.cloth.stock.cut_lengths()
   sewn = lengths.last_where(length => length.bolt == bolt) else panic("none of that print is cut")
   seller.sew_back()
-  expect seller.move == :present and seller.stall.hand is none and not seller.can_cut()
+  expect seller.move == :lay_out and seller.stall.hand is none and not seller.can_cut()
   expect seller.stall.wound() == before.wound() + sewn.strips + before.attached_strips()
   expect seller.stall.cloth.stock.sold == before.cloth.stock.sold
   expect seller.stall.cloth.points == lengths

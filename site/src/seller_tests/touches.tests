@@ -18,7 +18,7 @@ fn settled_at_random(edit rng: random.Rng) -> Seller {
 
   play(edit seller, 3.0)
   if seller.stall.wound() > 60 {
-    seller.start([Move.present, :lower, :fling][rng.below(3)])
+    seller.start([Move.lay_out, :lower, :fling][rng.below(3)])
     play(edit seller, 0.6 * rng.float())
     seller.stop()
   }
