@@ -1,7 +1,8 @@
+import ./care { Care }
+
 test "the print runs on unbroken from the loose cloth onto the bolt" {
   var shown = Stall()
-  shown.feed = 0.6
-  for _ in 0..each(300, 500, 700) { shown.step() }
+  for _ in 0..each(300, 500, 700) { shown.step(Care { feed: 0.6 }) }
   out = 216 - shown.wound()
   loose = loose_panels(shown)
   expect loose.map(panel => Int(panel.strip.number)) == List.filled_by(out, number => number)
@@ -25,11 +26,8 @@ fn marked_joints(shown: Stall) -> List<Int> {
 
 fn pay_out(edit shown: Stall, strips: Int) {
   while shown.attached_strips() < strips {
-    shown.feed = if shown.has_bolt() { 0.6 } else { none }
-    shown.step()
+    shown.step(Care { feed: if shown.has_bolt() { 0.6 } else { none } })
   }
-
-  shown.feed = none
 }
 
 test "each length is marked at every yard from its own free end, whether or not it's been cut" {

@@ -45,13 +45,13 @@ pub live hand_offset = if @is_holding { @grip?.offset else Vector {} } else { Ve
 pub fn advance(milliseconds: F64) {
   if @seller.is_at_rest { return }
   @steps_owed += min(milliseconds, longest_frame_ms) * F64(stage.steps_per_second) / 1000.0
-  was_caught = @seller.hold == :caught
+  was_caught = @seller.has_given_up()
   while @steps_owed >= 1.0 {
     @seller.step()
     @steps_owed -= 1.0
   }
 
-  if @seller.hold == :caught and not was_caught { explain(:caught) }
+  if @seller.has_given_up() and not was_caught { explain(:caught) }
 }
 
 pub fn start(move: Move) {
@@ -60,7 +60,7 @@ pub fn start(move: Move) {
 }
 
 fn forget_catch() {
-  if @refusal == :caught and @seller.hold != :caught { @refusal = none }
+  if @refusal == :caught and not @seller.has_given_up() { @refusal = none }
 }
 
 pub fn toggle(move: Move) {

@@ -3,6 +3,7 @@
 import math { pi, tau }
 
 import ./bolt { steady_feed }
+import ./care { Care }
 import ./cover
 import ./friction { Finish }
 import ./stage { steps_per_second }
@@ -12,17 +13,13 @@ import ./vector { Vector }
 
 // In some moves she only turns the bolt, and in the others she has a hand on the cloth.
 pub table Move | only_turns_bolt: Bool {
-  lay_out | true
-  fling | false
-  snap | false
-  lower | true
-  wind_back | true
-  tug | false
+  lay_out      | true
+  fling        | false
+  snap         | false
+  lower        | true
+  wind_back    | true
+  tug          | false
 }
-
-// Why she's holding a bolt still: it had settled and its cloth has only been touched, or she has
-// given up turning it.
-pub type Hold = touched | caught
 
 // This many strips hang over the counter's edge when a bolt is first laid out.
 const strips_laid_out = 26
@@ -45,10 +42,7 @@ pub type Seller {
   pub readonly stall: Stall = Stall(),
   pub readonly move: Move? = :lay_out,
   pub readonly is_at_rest: Bool = false,
-  pub readonly hold: Hold? = none,
-
-  // Whether the bolt has been left to her since she began to lay it out.
-  is_minding_bolt: Bool = true,
+  pub readonly care: Care = Care { keeps_tail: true },
   steps: Int = 0,
   last_seen: List<Vector> = [],
   tug_way: Vector = Vector {},
@@ -57,25 +51,28 @@ pub type Seller {
   furthest_wound: Int = stock.strips_per_bolt,
   steps_stuck: Int = 0,
 }
-  // She minds a bolt while she lays it out, and until the player pulls or asks for a move.
-  claim if @move == :lay_out { @is_minding_bolt }
+  // She keeps a bolt's tail on while she lays it out, and until the player pulls or asks for a
+  // move.
+  claim if @move is not none { @care.keeps_tail == (@move == :lay_out) }
   claim every pub method except [start, guide_hand] {
-    if old @is_minding_bolt { @is_minding_bolt }
+    if old @care.keeps_tail { @care.keeps_tail }
   }
-  // She holds a bolt until the player pulls, or gives her something else to do with it. Nothing
+  // She stills a bolt until the player pulls, or gives her something else to do with it. Nothing
   // comes off it meanwhile, however long that goes on.
   claim every pub method except [start, guide_hand, take_bolt, cut, sew_back] {
-    if old @hold is not none {
-      @hold is not none
+    if old @care.stilled is not none {
+      @care.stilled is not none
         and @stall.cloth.stock.wound == old @stall.cloth.stock.wound
         and @stall.cloth.stock.open == old @stall.cloth.stock.open
     }
   }
-  claim @move is none or (@hold is none and not @is_at_rest)
+  claim @move is none or (@care.stilled is none and not @is_at_rest)
   // No move stays on at a bolt that has been stuck for five seconds.
   claim 0 <= @steps_stuck < 5 * steps_per_second
 
 pub fn Seller.new() -> Seller { Seller {} }
+
+pub fn Seller.has_given_up(self) -> Bool { @care.stilled == :caught }
 
 fn Seller.is_turning_bolt(self) -> Bool { @move is some(move) and move.only_turns_bolt }
 
@@ -91,14 +88,14 @@ pub fn Seller.can_make(self, move: Move) -> Bool {
 pub fn Seller.start(edit self, move: Move) {
   if not @can_make(move) { return }
   @stop()
-  (@move, @is_minding_bolt, @hold) = (move, move == :lay_out, none)
+  (@move, @care.keeps_tail, @care.stilled) = (move, move == :lay_out, none)
   @furthest_wound = @stall.wound()
 }
 
 pub fn Seller.stop(edit self) {
-  if @is_turning_bolt() { @stall.steady_bolt() }
+  if @is_turning_bolt() { @care.steady() }
   (@move, @steps, @steps_stuck, @is_at_rest) = (none, 0, 0, false)
-  @stall.feed = none
+  @care.feed = none
   @stall.let_go()
 }
 
@@ -109,9 +106,9 @@ pub fn Seller.take_bolt(edit self, bolt: BoltId) {
   @lay_out()
 }
 
-// A bare board has nothing to lay out, but she still stops holding it.
+// A bare board has nothing to lay out, but she leaves off stilling it too.
 fn Seller.lay_out(edit self) {
-  @hold = none
+  @care.stilled = none
   @start(:lay_out)
 }
 
@@ -121,6 +118,7 @@ pub fn Seller.cut(edit self) {
   if not @can_cut() { return }
   @stop()
   @stall.cut()
+  @care.steady()
   @lay_out()
 }
 
@@ -169,27 +167,31 @@ fn Seller.wake(edit self) {
 
 // She leaves off whatever she's doing when the player pinches the cloth.
 pub fn Seller.hand_over(edit self, joint: Size) {
-  claim if old @is_at_rest { @hold is not none }
+  claim if old @is_at_rest { @care.stilled is not none }
 
   has_settled = @is_at_rest
     or (@move is none and @stall.is_attached() and @stall.bolt.has_settled(@stall.wound()))
   @stop()
-  if has_settled { @hold = :touched }
+  if has_settled { @care.stilled = :touched }
   @stall.pinch(joint)
 }
 
 pub fn Seller.guide_hand(edit self, target: Vector) {
   // Half an inch or less doesn't take the bolt from her.
-  spec is_touch = if old @stall.hand is some(held) { (target - held.pinched_at).length() <= 5.0 }
+  spec is_touch = if old @stall.hand is some(pinch) { (target - pinch.pinched_at).length() <= 5.0 }
   claim if is_touch {
-    @is_minding_bolt == old @is_minding_bolt and @hold == old @hold
+    @care.keeps_tail == old @care.keeps_tail and @care.stilled == old @care.stilled
   }
 
   claim identical(@stall.cloth, old @stall.cloth)
 
-  if @move is not none { return }
-  if @stall.hand is some(holding) and not holding.is_touch(target) {
-    (@is_minding_bolt, @hold) = (false, none)
+  if @move is none { @move_hand(target) }
+}
+
+// It makes no difference to the bolt whether the hand is the player's or her own.
+fn Seller.move_hand(edit self, target: Vector) {
+  if @stall.hand is some(pinch) and not pinch.is_touch(target) {
+    @care.yield_to_pull(@stall.is_on_attached_end(pinch.joint))
   }
 
   @stall.move_hand(target)
@@ -197,7 +199,7 @@ pub fn Seller.guide_hand(edit self, target: Vector) {
 
 pub fn Seller.step(edit self) {
   // Laying a bolt out never drops cloth off its board, and nor does setting it down and leaving it.
-  claim if old @is_minding_bolt and (old self).stall.is_attached() { @stall.is_attached() }
+  claim if old @care.keeps_tail and (old self).stall.is_attached() { @stall.is_attached() }
 
   // Each step of Lower or Wind back takes the bolt further than it has been, or counts as stuck.
   claim if @move is some(:lower | :wind_back) {
@@ -214,7 +216,8 @@ pub fn Seller.step(edit self) {
   // She shakes a stuck end for half of each second, and lets it fall in between.
   if @steps_stuck % steps_per_second >= steps_per_second / 2 { @stall.shake_end() }
   arrival = copy @stall.arrival
-  @stall.step(keeps_tail: @is_minding_bolt, holds_bolt: @hold is not none)
+  @care.count_step()
+  @stall.step(@care)
   if @is_turning_bolt() { @watch_bolt(@stall.arrival != arrival) }
   @steps += 1
   if @steps % (steps_per_second / 2) == 0 { @look_for_rest() }
@@ -231,7 +234,7 @@ fn Seller.watch_bolt(edit self, is_arriving: Bool) {
     @steps_stuck += 1
   } else {
     @stop()
-    @hold = :caught
+    @care.stilled = :caught
   }
 }
 
@@ -239,7 +242,7 @@ fn Seller.watch_bolt(edit self, is_arriving: Bool) {
 fn Seller.needs_laying_out(self) -> Bool {
   @move is none
     and @stall.hand is none
-    and @hold is none
+    and @care.stilled is none
     and @stall.wound() > 0
     and not @stall.bolt.is_on_last_face()
     and @stall.attached_strips() < strips_laid_out / 2
@@ -247,7 +250,7 @@ fn Seller.needs_laying_out(self) -> Bool {
 
 fn Seller.look_for_rest(edit self) {
   before = replace(edit @last_seen, @stall.cloth.points.map(stage.place_of))
-  is_bolt_still = @hold is not none or (@stall.bolt.is_flat() and @stall.has_bolt())
+  is_bolt_still = @care.stilled is not none or (@stall.bolt.is_flat() and @stall.has_bolt())
   is_busy = @move is not none or @stall.hand is not none or not is_bolt_still
   @is_at_rest = not is_busy
     and before.size == @last_seen.size
@@ -274,7 +277,7 @@ fn Seller.is_laid_out(self) -> Bool {
 }
 
 fn Seller.turn_bolt(edit self, feed: F64) -> Bool {
-  @stall.feed = feed
+  @care.feed = feed
   @can_make(:lower)
 }
 
@@ -291,12 +294,12 @@ fn Seller.fling(edit self, seconds: F64) -> Bool {
   swing = seconds / 0.6
   if swing < 1.0 {
     @pinch_end()
-    @stall.move_hand(Vector(450.0 + 560.0 * swing, 380.0 - 250.0 * (0.65 * pi * swing).sin()))
+    @move_hand(Vector(450.0 + 560.0 * swing, 380.0 - 250.0 * (0.65 * pi * swing).sin()))
   } else {
     @stall.let_go()
   }
 
-  @stall.feed = if seconds > 0.15 and @stall.is_attached() { 1.7 } else { none }
+  @care.feed = if seconds > 0.15 and @stall.is_attached() { 1.7 } else { none }
   seconds < 0.85
 }
 
@@ -305,9 +308,9 @@ fn Seller.snap(edit self, seconds: F64) -> Bool {
   @pinch_end()
   shaking = seconds - 0.9
   if shaking < 0.0 {
-    @stall.move_hand(Vector(480.0, 420.0).toward(Vector(960.0, 290.0), min(seconds / 0.7, 1.0)))
+    @move_hand(Vector(480.0, 420.0).toward(Vector(960.0, 290.0), min(seconds / 0.7, 1.0)))
   } else {
-    @stall.move_hand(Vector(890.0, 290.0 - 110.0 * (tau * 2.6 * shaking).sin()))
+    @move_hand(Vector(890.0, 290.0 - 110.0 * (tau * 2.6 * shaking).sin()))
   }
 
   shaking < 1.25
@@ -321,7 +324,7 @@ fn Seller.tug(edit self, seconds: F64) -> Bool {
   }
 
   target = @stall.hand?.target else return false
-  @stall.move_hand(target + @tug_way * (0.002 + 0.02 * seconds.powi(3)))
+  @move_hand(target + @tug_way * (0.002 + 0.02 * seconds.powi(3)))
   seconds < 3.2
 }
 

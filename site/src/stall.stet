@@ -1,6 +1,7 @@
 // The whole stall, a step at a time: the bolt on the counter, and all the cloth that's out.
 import ./arrival { Arrival }
 import ./bolt { Bolt, Pose }
+import ./care { Care, Handling }
 import ./cloth { Cloth }
 import ./contacts { Contact }
 import ./core { Core }
@@ -22,9 +23,6 @@ const longest_tucked_end = 54
 
 // A strip comes off or goes on only while the last joint is this close to its seat.
 const seat_tolerance = 4.0
-
-// This is long enough to set a bolt down, and for the cloth that was falling from it to pull up.
-const steadying_steps = stage.steps_per_second
 
 // A sweep takes well under a second, unless the cloth is caught under the bolt.
 const sweeping_steps = 2 * stage.steps_per_second
@@ -48,13 +46,7 @@ pub type Stall {
   pub readonly hand: Hand? = none,
   pub readonly finish: Finish = :stiff,
 
-  // How fast the seller is paying cloth out, or winding it back, if she has a hand on the bolt.
-  pub feed: F64? = none,
-
-  // How many more steps she'll go on steadying the bolt for.
-  steadying_left: Int = 0,
-
-  // How many more steps she'll go on for, in sweeping an end that she has cut off the counter.
+  // How many more steps the seller will spend on sweeping a cut end off the counter.
   sweeping_left: Int = 0,
 
   // This starts afresh with each pinch, and whenever the pull isn't beating a fold's friction.
@@ -162,19 +154,11 @@ pub fn Stall.pinch(edit self, joint: Size) {
 
 pub fn Stall.move_hand(edit self, target: Vector) {
   if edit @hand is some(holding) { holding.target = stage.within_reach(target, holding.target) }
-  if @draws_from_bolt(target) { @steadying_left = 0 }
 }
 
-fn Stall.draws_from_bolt(self, target: Vector) -> Bool {
-  holding = @hand else return false
-  @is_attached()
-    and stock.is_one_length(@cloth.stock.joints, holding.joint, @cloth.points.size - 1)
-    and not holding.is_touch(target)
+pub fn Stall.is_on_attached_end(self, joint: Size) -> Bool {
+  @is_attached() and stock.is_one_length(@cloth.stock.joints, joint, @cloth.points.size - 1)
 }
-
-// A bolt that's let go while it turns can be kept flopping by the weight of its own cloth. So the
-// seller sets it down flat and holds it for a moment, unless that cloth is pulled.
-pub fn Stall.steady_bolt(edit self) { @steadying_left = steadying_steps }
 
 pub fn Stall.let_go(edit self) { @hand = none }
 pub fn Stall.set_finish(edit self, finish: Finish) { @finish = finish }
@@ -265,7 +249,6 @@ pub fn Stall.cut(edit self) {
 
   @cloth.cut()
   @fit_joints()
-  @steady_bolt()
   @sweeping_left = sweeping_steps
 }
 
@@ -441,9 +424,9 @@ fn is_over_counter(place: Vector) -> Bool {
 // Whether the chosen bolt is at the lip, and ready to be turned.
 pub fn Stall.has_bolt(self) -> Bool { @arrival.is_over() and not @is_sweeping() }
 
-pub fn Stall.step(edit self, keeps_tail: Bool = false, holds_bolt: Bool = false) {
-  claim if keeps_tail and (old self).is_attached() { @is_attached() }
-  claim if holds_bolt { identical(@cloth.stock, old @cloth.stock) }
+pub fn Stall.step(edit self, care: Care) {
+  claim if care.keeps_tail and (old self).is_attached() { @is_attached() }
+  claim if care.stilled is not none { identical(@cloth.stock, old @cloth.stock) }
 
   // The gauge stays up for as long as a layer is over the pinch.
   claim if (old self).hand is some(held)
@@ -454,15 +437,16 @@ pub fn Stall.step(edit self, keeps_tail: Bool = false, holds_bolt: Bool = false)
   }
 
   is_covered = @hand is some(holding) and @is_covered(holding.joint)
-  if not holds_bolt { @pass_strips(keeps_tail) }
-  @drive_bolt()
-  var moving = @begin_motion(is_bolt_fixed: holds_bolt or @is_snagged())
+  handling = care.handling()
+  if handling is not :stilled { @pass_strips(care.keeps_tail) }
+  @drive_bolt(handling)
+  var moving = @begin_motion(handling)
   @pull_by_hand(edit moving, is_covered)
   is_way_clear = @clear_counter(edit moving)
-  if not holds_bolt { @free_bolt(edit moving) }
+  if handling is not :stilled { @free_bolt(edit moving) }
   weave.fall_through_air(edit moving)
   weave.resist_bending(edit moving, @finish)
-  @balance(edit moving)
+  @balance(edit moving, handling)
   @carry_out(moving, @arrival.next(is_way_clear))
   @go_on_sweeping(is_way_clear)
   if @hand is some(holding) and @is_pull_winning() {
@@ -516,28 +500,24 @@ fn Stall.is_snagged(self) -> Bool {
   @is_attached() and (@bolt.is_snagged(@wound()) or @root_lag().length() > 2.0 * seat_tolerance)
 }
 
-fn Stall.drive_bolt(edit self) {
-  if @steadying_left > 0 { @steadying_left -= 1 }
-  if @feed is some(feed) {
-    @bolt.spin = bolt.spin_for(feed, @wound())
-  } else if @steadying_left > 0 {
-    @bolt.set_down(@wound())
-  } else {
-    @bolt.feel_weight(@wound())
+fn Stall.drive_bolt(edit self, handling: Handling) {
+  match handling {
+    :stilled => @bolt.spin = 0.0
+    :turned(feed) => @bolt.spin = bolt.spin_for(feed, @wound())
+    :steadied => @bolt.set_down(@wound())
+    :left_alone => @bolt.feel_weight(@wound())
   }
 }
 
-fn Stall.begin_motion(self, is_bolt_fixed: Bool) -> Motion {
+fn Stall.begin_motion(self, handling: Handling) -> Motion {
+  is_snagged = @is_snagged()
+  is_free = handling is :left_alone and @has_bolt() and not is_snagged
   Motion {
     places: @cloth.points.map(place_of),
     velocities: @velocities,
     woven: @cloth.stock.joints.map(joint => joint is not :hem),
-    spin: if is_bolt_fixed { 0.0 } else { @bolt.spin },
-    give: if is_bolt_fixed or @feed is not none or @steadying_left > 0 or not @has_bolt() {
-      0.0
-    } else {
-      1.0 / bolt.inertia(@wound())
-    },
+    spin: if is_snagged { 0.0 } else { @bolt.spin },
+    give: if is_free { 1.0 / bolt.inertia(@wound()) } else { 0.0 },
     root: @root(),
   }
 }
@@ -566,7 +546,7 @@ fn Stall.pull_by_hand(edit self, edit moving: Motion, is_covered: Bool) {
 }
 
 // Threads and contacts take turns, since each upsets the other a little.
-fn Stall.balance(edit self, edit moving: Motion) {
+fn Stall.balance(edit self, edit moving: Motion, handling: Handling) {
   claim identical(self, Stall { ..old self, touching: @touching, tensions: @tensions })
 
   threads = Threads(moving)
@@ -580,7 +560,7 @@ fn Stall.balance(edit self, edit moving: Motion) {
     pressing.press(edit @touching, edit moving, @finish)
 
     // Only the seller turns a bolt back past flat.
-    if @feed is none { moving.spin = max(moving.spin, -@bolt.tilt) }
+    if handling is not :turned(_) { moving.spin = max(moving.spin, -@bolt.tilt) }
     moving.restore_holds()
   }
 }

@@ -1,7 +1,7 @@
 // Runs the stall, and checks as it goes that the cloth stays whole and out of the furniture.
-pub fn run(edit stall: Stall, seconds: F64) {
+pub fn run(edit stall: Stall, seconds: F64, care: Care = Care {}) {
   for step in 0..(seconds * F64(stage.steps_per_second)).to_int_clamped() {
-    stall.step()
+    stall.step(care)
     if step % 40 != 0 { continue }
     for at, joint in stall.cloth.stock.joints {
       place = stall.place(at)
@@ -12,8 +12,8 @@ pub fn run(edit stall: Stall, seconds: F64) {
 }
 
 fn paid_out(finish: Finish) -> Stall {
-  var stall = Stall { finish, feed: 0.6 }
-  run(edit stall, 9.0)
+  var stall = Stall { finish }
+  run(edit stall, 9.0, care: Care { feed: 0.6 })
   stall
 }
 
@@ -191,9 +191,8 @@ test "a layer that isn't buried is held by its own cotton's grip too" {
 }
 
 test "a pull on the free end turns the bolt, and the end's own weight doesn't" {
-  var stall = Stall { feed: 0.6 }
-  run(edit stall, 0.9)
-  stall.feed = none
+  var stall = Stall()
+  run(edit stall, 0.9, care: Care { feed: 0.6 })
   run(edit stall, 2.0)
   at_rest = stall.wound()
   run(edit stall, 2.0)
@@ -208,10 +207,10 @@ test "a pull on the free end turns the bolt, and the end's own weight doesn't" {
 
 test "a tail that's kept stays on its board, however far that's turned, until it's let go" {
   set_time_limit(120s)
-  var stall = Stall { feed: 0.6 }
-  for _ in 0..9 * stage.steps_per_second { stall.step(keeps_tail: true) }
+  var stall = Stall()
+  for _ in 0..9 * stage.steps_per_second { stall.step(Care { feed: 0.6, keeps_tail: true }) }
   expect stall.attached_strips() == 216 and stall.bolt.drops_the_tail(0)
-  stall.step()
+  stall.step(Care { feed: 0.6 })
   expect not stall.is_attached()
 }
 
@@ -314,8 +313,8 @@ test "a sale of other cloth makes no difference to a buried fold that's being pu
   for _ in 0..240 {
     expect stall.cloth.points == unsold.cloth.points[11..]
     expect stall.tug() == Tug { ..(unsold.tug() else panic("it isn't buried")), joint: 20 }
-    stall.step()
-    unsold.step()
+    stall.step(Care {})
+    unsold.step(Care {})
   }
 
   expect (stall.place(20) == start) == (pixels < 30.0)

@@ -51,11 +51,11 @@ fn finishes(edit seller: Seller, move: Move) -> Bool {
   }
 
   if seller.stall.is_bare() or (move == :wind_back and seller.stall.attached_strips() <= 26) {
-    expect seller.hold is none
+    expect seller.care.stilled is none
     return true
   }
 
-  expect stuck == 2400 and seller.hold == :caught
+  expect stuck == 2400 and seller.has_given_up()
   var left = copy seller
   watch(edit left, 20.0)
   expect left.is_at_rest and left.move is none
