@@ -6,6 +6,7 @@ import ./bolt { steady_feed }
 import ./care { Care }
 import ./cover
 import ./friction { Finish }
+import ./headway { BoltHeadway }
 import ./stage { steps_per_second }
 import ./stall { Hitch, Stall }
 import ./stock { BoltId, Length }
@@ -32,9 +33,6 @@ const most_strips_per_flop = 16
 // may take two back, which still leaves an end to hold.
 const strips_above_cloth = 15
 
-// She gives up on a bolt that has made no headway for this many steps.
-const patience = 5 * steps_per_second
-
 // The stall is at rest once no joint has gone this far in half a second.
 const least_stir = 0.3
 
@@ -47,9 +45,8 @@ pub type Seller {
   last_seen: List<Vector> = [],
   tug_way: Vector = Vector {},
 
-  // What was on the bolt when this move had got furthest with it, and how many steps ago that was.
-  furthest_wound: Int = stock.strips_per_bolt,
-  steps_stuck: Int = 0,
+  // This starts afresh with each move.
+  headway: BoltHeadway = BoltHeadway(stock.strips_per_bolt),
 }
   // She keeps a bolt's tail on while she lays it out, and until the player pulls or asks for a
   // move.
@@ -68,7 +65,7 @@ pub type Seller {
   }
   claim @move is none or (@care.stilled is none and not @is_at_rest)
   // No move stays on at a bolt that has been stuck for five seconds.
-  claim 0 <= @steps_stuck < 5 * steps_per_second
+  claim 0 <= @headway.steps_stuck < 5 * steps_per_second
 
 pub fn Seller.new() -> Seller { Seller {} }
 
@@ -89,12 +86,11 @@ pub fn Seller.start(edit self, move: Move) {
   if not @can_make(move) { return }
   @stop()
   (@move, @care.keeps_tail, @care.stilled) = (move, move == :lay_out, none)
-  @furthest_wound = @stall.wound()
 }
 
 pub fn Seller.stop(edit self) {
   if @is_turning_bolt() { @care.steady() }
-  (@move, @steps, @steps_stuck, @is_at_rest) = (none, 0, 0, false)
+  (@move, @steps, @headway, @is_at_rest) = (none, 0, BoltHeadway(@stall.wound()), false)
   @care.feed = none
   @stall.let_go()
 }
@@ -204,17 +200,16 @@ pub fn Seller.step(edit self) {
   // Each step of Lower or Wind back takes the bolt further than it has been, or counts as stuck.
   claim if @move is some(:lower | :wind_back) {
     way = if @move == :lower { -1 } else { 1 }
-    (@furthest_wound == @stall.wound() and (@furthest_wound - old @furthest_wound) * way > 0)
-      or (@furthest_wound == old @furthest_wound
-        and (@steps_stuck == old @steps_stuck + 1 or @stall.arrival != old @stall.arrival))
+    (was, now) = (old @headway, @headway)
+    (now.furthest_wound == @stall.wound() and (now.furthest_wound - was.furthest_wound) * way > 0)
+      or (now.furthest_wound == was.furthest_wound
+        and (now.steps_stuck == was.steps_stuck + 1 or @stall.arrival != old @stall.arrival))
   }
 
   if @is_at_rest { return }
   if @needs_laying_out() { @start(:lay_out) }
   if @move is some(move) and @stall.has_bolt() and not @carry_on(move) { @stop() }
-
-  // She shakes a stuck end for half of each second, and lets it fall in between.
-  if @steps_stuck % steps_per_second >= steps_per_second / 2 { @stall.shake_end() }
+  if is_time_to_shake(@headway.steps_stuck) { @stall.shake_end() }
   arrival = copy @stall.arrival
   @care.count_step()
   @stall.step(@care)
@@ -223,19 +218,15 @@ pub fn Seller.step(edit self) {
   if @steps % (steps_per_second / 2) == 0 { @look_for_rest() }
 }
 
-// A bolt that only rocks to and fro makes no headway.
+// She lets a stuck end fall for the first half of each second, and shakes it for the rest.
+fn is_time_to_shake(steps_stuck: Size) -> Bool {
+  steps_stuck % steps_per_second >= steps_per_second / 2
+}
+
 fn Seller.watch_bolt(edit self, is_arriving: Bool) {
-  wound = @stall.wound()
-  is_further = if @move == :wind_back { wound > @furthest_wound } else { wound < @furthest_wound }
-  if is_further { @furthest_wound = wound }
-  if is_further or is_arriving {
-    @steps_stuck = 0
-  } else if @steps_stuck + 1 < patience {
-    @steps_stuck += 1
-  } else {
-    @stop()
-    @care.stilled = :caught
-  }
+  if @headway.record(@stall.wound(), @move == :wind_back, is_arriving) { return }
+  @stop()
+  @care.stilled = :caught
 }
 
 // If she was interrupted as she laid a bolt out, there would be no end to take hold of.

@@ -8,7 +8,7 @@ import ./core { Core }
 import ./cover
 import ./friction { Finish, Tug }
 import ./hand { Hand }
-import ./headway { Headway }
+import ./headway { FoldHeadway }
 import ./motion { Motion, Root }
 import ./pressing
 import ./stage { place_of, point_at }
@@ -50,7 +50,7 @@ pub type Stall {
   sweeping_left: Int = 0,
 
   // This starts afresh with each pinch, and whenever the pull isn't beating a fold's friction.
-  headway: Headway = Headway(),
+  headway: FoldHeadway = FoldHeadway(),
 
   velocities: List<Vector> = [],
   tensions: List<F64> = [],
@@ -149,7 +149,7 @@ pub fn Stall.pinch(edit self, joint: Size) {
   require joint < @cloth.points.size
   claim @hand is some(held) and held.joint == joint and (held.is_buried or not @is_covered(joint))
 
-  (@hand, @headway) = (@hand_on(joint), Headway())
+  (@hand, @headway) = (@hand_on(joint), FoldHeadway())
 }
 
 pub fn Stall.move_hand(edit self, target: Vector) {
@@ -452,7 +452,7 @@ pub fn Stall.step(edit self, care: Care) {
   if @hand is some(holding) and @is_pull_winning() {
     @headway.record(@place(holding.joint))
   } else {
-    @headway = Headway()
+    @headway = FoldHeadway()
   }
 }
 
