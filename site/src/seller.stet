@@ -186,6 +186,8 @@ pub fn Seller.guide_hand(edit self, target: Vector) {
 
 // It makes no difference to the bolt whether the hand is the player's or her own.
 fn Seller.move_hand(edit self, target: Vector) {
+  proved require not @is_turning_bolt()
+
   if @stall.hand is some(pinch) and not pinch.is_touch(target) {
     @care.yield_to_pull(@stall.is_on_attached_end(pinch.joint))
   }
@@ -250,6 +252,8 @@ fn Seller.look_for_rest(edit self) {
 
 // Returns false once the move is over.
 fn Seller.carry_on(edit self, move: Move) -> Bool {
+  proved require @move == move
+
   seconds = F64(@steps) / F64(steps_per_second)
   match move {
     :lay_out => @turn_bolt(steady_feed) and not @is_laid_out()
@@ -282,6 +286,8 @@ fn Seller.pinch_end(edit self) {
 
 // She throws the cloth up and out, and bowls the bolt over after it.
 fn Seller.fling(edit self, seconds: F64) -> Bool {
+  proved require @move == :fling
+
   swing = seconds / 0.6
   if swing < 1.0 {
     @pinch_end()
@@ -296,6 +302,8 @@ fn Seller.fling(edit self, seconds: F64) -> Bool {
 
 // She draws the cloth out level, and cracks her wrist to send ripples down it.
 fn Seller.snap(edit self, seconds: F64) -> Bool {
+  proved require @move == :snap
+
   @pinch_end()
   shaking = seconds - 0.9
   if shaking < 0.0 {
@@ -309,6 +317,8 @@ fn Seller.snap(edit self, seconds: F64) -> Bool {
 
 // She pulls gently at first, and then harder and harder.
 fn Seller.tug(edit self, seconds: F64) -> Bool {
+  proved require @move == :tug
+
   if @stall.hand is none and @stall.deep_fold() is some(joint) {
     @stall.pinch(joint)
     @tug_way = way_out(@stall.place(joint))
