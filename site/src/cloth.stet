@@ -219,7 +219,7 @@ pub fn Cloth.rewind(edit self, core: Core? = none) -> Bool {
 }
 
 // Puts the whole of the last length back on a bolt that's out of the way, unless it has been cut.
-pub fn Cloth.rewind_all(edit self) {
+fn Cloth.rewind_all(edit self) {
   proved require @core is none
   claim @core is none and @stock.open == old @stock.open
   claim @points.size <= old @points.size and @points == (old @points)[..@points.size]

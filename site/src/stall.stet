@@ -221,24 +221,28 @@ pub fn Stall.take_bolt(edit self, next: BoltId) {
   }
 
   if next == @chosen { return }
-  is_tucked = @can_tuck_end()
-  @cloth.put_bolt_away()
-  if is_tucked { @cloth.rewind_all() }
+  @return_bolt(tucks_end: @can_tuck_end())
+  @fetch_bolt(next)
+  @fit_joints()
+}
 
-  // Only the strips that were checked for cover have gone.
-  prove @cloth.points.size >= old @cloth.points.size - (old self).attached_strips()
-  prove every strip in @cloth.points.size..old @cloth.points.size {
-    cover.is_uncovered(old @cloth.stock.joints, old @cloth.points, strip)
+// Takes the bolt in use back to the stack, where it's out of the cloth's way and has room to grow.
+// Any attached end is wound on, or else cut off.
+fn Stall.return_bolt(edit self, tucks_end: Bool = false) {
+  @cloth.put_bolt_away()
+  if @cloth.stock.open is not none {
+    if tucks_end { @cloth.take_in_end() } else { @cloth.cut() }
   }
 
-  // Cutting takes away no more than a bare hem.
-  spec tucked = @cloth.points.size
-  @cloth.cut()
-  prove every at in @cloth.points.size..tucked { (old @cloth.stock.joints)[at] == :hem }
+  (@arrival.progress, @sweeping_left) = (0.0, 0)
+}
+
+// Starts a bolt on its way from the stack. It may be the one that has just been returned.
+fn Stall.fetch_bolt(edit self, next: BoltId) {
+  proved require @cloth.core is none and @cloth.stock.open is none
+
   wound = @cloth.stock.wound
-  (@chosen, @bolt, @sweeping_left) = (next, Bolt(wound[next]), 0)
-  @arrival = Arrival { progress: 0.0, stack_height: stack_height(wound, next) }
-  @fit_joints()
+  (@chosen, @bolt, @arrival) = (next, Bolt(wound[next]), arrival.from_stack(wound, next))
 }
 
 // Parts the attached end from its bolt. No new end is begun until that one is off the counter.
@@ -262,10 +266,8 @@ fn Stall.go_on_sweeping(edit self, is_way_clear: Bool) {
   } else if @hand is none {
     @sweeping_left -= 1
     if @sweeping_left > 0 { return }
-    wound = @cloth.stock.wound
-    @cloth.put_bolt_away()
-    @bolt = Bolt(wound[@chosen])
-    @arrival = Arrival { progress: 0.0, stack_height: stack_height(wound, @chosen) }
+    @return_bolt()
+    @fetch_bolt(@chosen)
   }
 }
 
@@ -345,8 +347,8 @@ pub spec fn has_sewn(before: Stall, after: Stall, length: Length) -> Bool {
     }
 }
 
-// Winds the attached end and a cut length on the chosen bolt. That's done at the stack, where the
-// bolt has room to grow, so she then has to fetch it.
+// Winds the attached end and a cut length on the chosen bolt. That's done at the stack, so she then
+// has to fetch it.
 pub fn Stall.sew_back(edit self, length: Length) {
   proved require @hand is none
     and length.bolt == @chosen
@@ -354,23 +356,11 @@ pub fn Stall.sew_back(edit self, length: Length) {
   proved require is_free_to_sew(self, length) and not @cloth.stock.has_gap_after(length)
   claim has_sewn(old self, self, length) and @hand is none
 
-  @cloth.put_bolt_away()
-  if @cloth.stock.open is not none { @cloth.take_in_end() }
+  @return_bolt(tucks_end: true)
   @cloth.sew_back(length)
-  wound = @cloth.stock.wound
-  (@bolt, @sweeping_left) = (Bolt(wound[@chosen]), 0)
-  @arrival = Arrival { progress: 0.0, stack_height: stack_height(wound, @chosen) }
+  @fetch_bolt(@chosen)
   @forget(length)
   @fit_joints()
-}
-
-fn stack_height(counts: [StripCount], chosen: BoltId) -> F64 {
-  var height = 0.0
-  for id, wound in counts {
-    if id != chosen { height += bolt.height_in_stack(wound) }
-  }
-
-  height
 }
 
 // The seller brushes loose ends off the counter. Returns false if any are in the next bolt's way.
