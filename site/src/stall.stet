@@ -10,6 +10,7 @@ import ./friction { Finish, Tug }
 import ./hand { Hand }
 import ./headway { FoldHeadway }
 import ./motion { Motion, Root }
+import ./nudges
 import ./pressing
 import ./stage { place_of, point_at }
 import ./stock { BoltId, Length, StripCount, is_cut_length }
@@ -26,12 +27,6 @@ const seat_tolerance = 4.0
 
 // A sweep takes well under a second, unless the cloth is caught under the bolt.
 const sweeping_steps = 2 * stage.steps_per_second
-
-// This is up and forward, and far harder than a sweep, since the cloth is wedged.
-const flick = Vector(20.0, -10.0) * stage.gravity
-
-// This is up and back, which lifts the bolt's own end out from under the turn that's winding it in.
-const shake = Vector(-11.0, -22.0) * stage.gravity
 
 // Why a length can't be sewn back.
 pub type Hitch = covered | unmatched
@@ -363,52 +358,11 @@ pub fn Stall.sew_back(edit self, length: Length) {
   @fit_joints()
 }
 
-// The seller brushes loose ends off the counter. Returns false if any are in the next bolt's way.
-fn Stall.clear_counter(self, edit moving: Motion) -> Bool {
-  if @is_attached() { return true }
-  behind = @pose().back.x
-  var is_clear = true
-  for at, place in moving.places {
-    if place.y > stage.counter_top or place.x > stage.counter_lip + 2.0 * stage.strip_length {
-      continue
-    }
-
-    moving.velocities[at].x += 2.0 * stage.gravity
-    if behind < place.x < stage.counter_lip { is_clear = false }
-
-    // What she has cut off may be behind the bolt, and has to be lifted over it.
-    if @is_sweeping() and place.x < stage.counter_lip {
-      moving.velocities[at].y -= 2.0 * stage.gravity
-      is_clear = false
-    }
-  }
-
-  is_clear
-}
-
-// A cut length can be wound in under the attached end. She flicks it off a bolt that it has
-// stopped.
-fn Stall.free_bolt(self, edit moving: Motion) {
-  if @hand is not none or not @is_snagged() { return }
-  hem = @free_end() else return
-  for at, place in moving.places[..hem] {
-    if is_over_counter(place) { moving.velocities[at] += flick }
-  }
-}
-
-// The end can be wound in under itself too. She shakes only the part that's close to the bolt,
-// since the pull of all the rest would stretch a strip that's wedged.
 pub fn Stall.shake_end(edit self) {
   (pose, root) = (@pose(), @cloth.points.size - 1)
   for at in root - @attached_strips()..root {
-    place = @place(at)
-    is_close = (place - pose.on_board(place)).length() < pose.radius + 4.0 * stage.strip_length
-    if is_close and is_over_counter(place) { @velocities[at] += shake }
+    @velocities[at] = nudges.shaken(@velocities[at], @place(at), pose)
   }
-}
-
-fn is_over_counter(place: Vector) -> Bool {
-  place.y < stage.counter_top and place.x < stage.counter_lip + 4.0 * stage.strip_length
 }
 
 // Whether the chosen bolt is at the lip, and ready to be turned.
@@ -432,8 +386,11 @@ pub fn Stall.step(edit self, care: Care) {
   @drive_bolt(handling)
   var moving = @begin_motion(handling)
   @pull_by_hand(edit moving, is_covered)
-  is_way_clear = @clear_counter(edit moving)
-  if handling is not :stilled { @free_bolt(edit moving) }
+  is_way_clear = @is_attached() or nudges.clear_counter(edit moving, @pose(), @is_sweeping())
+  if handling is not :stilled and @hand is none and @is_snagged() and @free_end() is some(hem) {
+    nudges.free_bolt(edit moving, hem)
+  }
+
   weave.fall_through_air(edit moving)
   weave.resist_bending(edit moving, @finish)
   @balance(edit moving, handling)
