@@ -4,7 +4,8 @@ import page
 
 import ./friction { Tug }
 import ./hand { hardest_pull_grams }
-import ./market { Reason }
+import ./market
+import ./reasons { Reason }
 import ./stall { Stall }
 
 // This is a little over the half second that it takes to read a sentence.
@@ -19,9 +20,9 @@ pub view Caption() {
   // The advice that's showing while cloth is held, which may be behind the latest.
   var kept: Literal? = none
   live latest = advice(market.seller.stall)
-  live pinch = if market.refusal is none { market.seller.stall.hand?.pinched_at } else { none }
+  live pinch = if reasons.current is none { market.seller.stall.hand?.pinched_at } else { none }
   live tug = market.seller.stall.tug()
-  live words = if market.refusal is some(reason) {
+  live words = if reasons.current is some(reason) {
     explanation(reason)
   } else {
     "{@kept else @latest}"
@@ -41,17 +42,17 @@ pub view Caption() {
   }
 
   task keep_reason_in_view {
-    restart on market.refusal
+    restart on reasons.current
 
     @spot = :corner
-    reason = market.refusal else return
+    reason = reasons.current else return
     loop {
       @spot = spot_for(reason)
       await Window.wait_for(["scroll", "resize"])
     }
   }
 
-  <div class="caption at-{@spot.name}" class.refusal={market.refusal is not none}>
+  <div class="caption at-{@spot.name}" class.refusal={reasons.current is not none}>
     if @tug is some(tug) { <Gauge tug={tug}/> }
     <p role="status">{@words}</p>
   </div>

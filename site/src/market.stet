@@ -1,12 +1,11 @@
 // The page's state: the seller and her stall, and the day's buyers and prints.
 import ./day { BuyerNumber, Day }
 import ./friction { Finish }
-import ./orders { Refusal }
 import ./picking
 import ./prints
+import ./reasons
 import ./seller { Move, Seller }
 import ./stage
-import ./stall { Hitch }
 import ./stock { BoltId }
 import ./vector { Vector }
 
@@ -20,11 +19,6 @@ pub var seller = Seller()
 pub var today = Day()
 pub var seed: Seed = 4
 pub live designs = prints.from_seed(@seed)
-
-// Why Sell or Sew back has just done nothing, or the seller has given up turning the bolt.
-pub type Reason = no_sale(Refusal) | no_seam(Hitch) | caught
-
-pub var refusal: Reason? = none
 
 // A buyer who's still walking off, with the print that she's carrying.
 pub data Departure { key buyer: BuyerNumber, bought: BoltId? }
@@ -45,23 +39,25 @@ pub live hand_offset = if @is_holding { @grip?.offset else Vector {} } else { Ve
 pub fn advance(milliseconds: F64) {
   if @seller.is_at_rest { return }
   @steps_owed += min(milliseconds, longest_frame_ms) * F64(stage.steps_per_second) / 1000.0
-  was_caught = @seller.has_given_up()
   while @steps_owed >= 1.0 {
     @seller.step()
     @steps_owed -= 1.0
   }
-
-  if @seller.has_given_up() and not was_caught { explain(:caught) }
 }
 
-pub fn start(move: Move) {
-  @seller.start(move)
-  forget_catch()
+// She says that the cloth is caught as she gives up, and takes that back if she's given something
+// else to do with the bolt.
+task explain_giving_up {
+  restart on @seller.has_given_up()
+
+  if @seller.has_given_up() {
+    reasons.give(:caught)
+  } else if reasons.current == :caught {
+    reasons.withdraw()
+  }
 }
 
-fn forget_catch() {
-  if @refusal == :caught and not @seller.has_given_up() { @refusal = none }
-}
+pub fn start(move: Move) { @seller.start(move) }
 
 pub fn toggle(move: Move) {
   if @seller.move == move { @seller.stop() } else { start(move) }
@@ -69,34 +65,26 @@ pub fn toggle(move: Move) {
 
 pub fn cut() {
   @seller.cut()
-  @refusal = none
+  reasons.withdraw()
 }
 
 pub fn sew_back() {
   @seller.sew_back() catch hitch {
-    explain(:no_seam(hitch))
+    reasons.give(:no_seam(hitch))
     return
   }
 
-  @refusal = none
+  reasons.withdraw()
 }
 
 pub fn sell() {
   gone = Departure { buyer: @today.buyer, bought: @today.order?.bolt else return }
-  @today.sell(edit @seller, @seed) catch reason {
-    explain(:no_sale(reason))
+  @today.sell(edit @seller, @seed) catch refusal {
+    reasons.give(:no_sale(refusal))
     return
   }
 
   see_off(gone)
-}
-
-action explain(reason: Reason) {
-  restart if running
-
-  @refusal = reason
-  await sleep(6s)
-  @refusal = none
 }
 
 pub fn send_off() {
@@ -109,17 +97,13 @@ pub fn send_off() {
 action see_off(gone: Departure) {
   restart if running
 
-  @refusal = none
+  reasons.withdraw()
   @leaving.push(gone)
   await sleep(3s)
   @leaving.clear()
 }
 
-pub fn take_bolt(bolt: BoltId) {
-  @seller.take_bolt(bolt)
-  forget_catch()
-}
-
+pub fn take_bolt(bolt: BoltId) { @seller.take_bolt(bolt) }
 pub fn set_finish(finish: Finish) { @seller.set_finish(finish) }
 pub fn set_seed(chosen: Seed) { @seed = chosen }
 
@@ -130,8 +114,9 @@ pub fn shuffle_prints() {
 
 pub fn start_over() {
   finish = @seller.stall.finish
-  (@seller, @today, @refusal, @leaving) = (Seller(), Day(), none, [])
+  (@seller, @today, @leaving) = (Seller(), Day(), [])
   @seller.set_finish(finish)
+  reasons.withdraw()
 }
 
 pub fn press(pointer: Int, place: Vector) {
@@ -142,7 +127,7 @@ pub fn press(pointer: Int, place: Vector) {
     :joint(joint) => {
       @grip = Grip { pointer, offset: place - @seller.stall.place(joint) }
       @seller.hand_over(joint)
-      @refusal = none
+      reasons.withdraw()
     }
   }
 }
