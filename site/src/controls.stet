@@ -7,13 +7,14 @@ import ./brush
 import ./friction { Finish }
 import ./market { Seed, last_seed }
 import ./motifs
+import ./placement { Landmark }
 import ./prints { Print }
 import ./seller { Move }
 import ./stock { BoltId, bolt_count, strips_per_bolt }
 
 pub view Moves() {
   <div class="moves">
-    <div class="row" role="group" aria-label="The seller's moves">
+    <div class="row" id={Landmark.move_buttons.id} role="group" aria-label="The seller's moves">
       <button
         class="primary"
         disabled={not market.seller.can_make(:fling)}

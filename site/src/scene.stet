@@ -9,6 +9,7 @@ import ./fabric { Fabric }
 import ./market
 import ./picking
 import ./picture { Picture }
+import ./placement { Landmark }
 import ./stage
 import ./vector { Vector }
 
@@ -39,7 +40,7 @@ pub view Scene() {
     }
   }
 
-  <div class="scene">
+  <div class="scene" id={Landmark.picture.id}>
     <canvas class="backdrop" aria-hidden="true" on.mount={await keep_backdrop(element)}></canvas>
     <Buyers/>
     <canvas

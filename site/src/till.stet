@@ -5,6 +5,7 @@ import ./controls { Swatch }
 import ./day { buyers_per_day }
 import ./market
 import ./orders { Order }
+import ./placement { Landmark }
 import ./stock { strips_per_yard }
 
 pub view Till() {
@@ -22,7 +23,7 @@ pub view Till() {
       <Figure label="Takings">"{market.today.takings().with_commas()} F"</Figure>
       <Figure label="Given away">"{market.today.inches_given()} in"</Figure>
     </dl>
-    <div class="row" role="group" aria-label="Selling">
+    <div class="row" id={Landmark.till_buttons.id} role="group" aria-label="Selling">
       <button disabled={not market.seller.can_cut()} on.click={market.cut()}>
         <Icon name={icons.scissors}/>"Cut"
       </button>
