@@ -16,13 +16,17 @@ pub fn spare_canvas(width: F64, height: F64, sharpness: F64) -> Pen {
   pen
 }
 
-// A browser may lose a canvas, as when its GPU is reset, and it then restores it blank.
-pub fn keep_painted(canvas: HTMLCanvasElement, paint: fn(Pen)) {
+// A browser may lose a canvas, as when its GPU is reset, and it then restores it blank. Every
+// canvas is repainted through this, which listens for as long as the caller's task or element
+// lasts.
+pub fn when_wiped(canvas: HTMLCanvasElement, repaint: later nonblocking fn()) {
+  canvas.on_contextrestored(_ => repaint())
+}
+
+pub fn keep_painted(canvas: HTMLCanvasElement, paint: later nonblocking fn(Pen)) {
   pen = canvas.get_context("2d") else return
-  loop {
-    paint(pen)
-    _ = await canvas.next_contextrestored()
-  }
+  paint(pen)
+  when_wiped(canvas, () => paint(pen))
 }
 
 pub fn fill(pen: Pen, color: Str) {

@@ -33,6 +33,6 @@ view Buyer(number: BuyerNumber, bought: BoltId? = none, ...canvas) {
     ...
     width="300"
     height="720"
-    on.mount={await brush.keep_painted(element, pen => portrait.paint(pen, number, @parcel))}
+    on.mount={brush.keep_painted(element, pen => portrait.paint(pen, number, @parcel))}
   ></canvas>
 }

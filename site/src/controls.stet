@@ -97,7 +97,7 @@ pub view Swatch(print: Print) {
     width="180"
     height="180"
     aria-hidden="true"
-    on.mount={await brush.keep_painted(element, pen => motifs.stamp_repeat(pen, print))}
+    on.mount={brush.keep_painted(element, pen => motifs.stamp_repeat(pen, print))}
   ></canvas>
 }
 

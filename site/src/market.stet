@@ -25,6 +25,8 @@ pub data Departure { key buyer: BuyerNumber, bought: BoltId? }
 
 pub var leaving: List<Departure> = []
 
+// When the last frame was, in milliseconds.
+var last_frame: F64? = none
 var steps_owed = 0.0
 
 // The pointer that has hold of the cloth, and how far it is from the selvedge that the hand moves.
@@ -36,7 +38,9 @@ var grip: Grip? = none
 pub live is_holding = @grip is not none and @seller.move is none and @seller.stall.hand is not none
 pub live hand_offset = if @is_holding { @grip?.offset else Vector {} } else { Vector {} }
 
-pub fn advance(milliseconds: F64) {
+pub fn advance_to(frame: F64) {
+  milliseconds = frame - (@last_frame else frame)
+  @last_frame = frame
   if @seller.is_at_rest { return }
   @steps_owed += min(milliseconds, longest_frame_ms) * F64(stage.steps_per_second) / 1000.0
   while @steps_owed >= 1.0 {

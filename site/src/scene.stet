@@ -15,20 +15,7 @@ import ./vector { Vector }
 
 const most_zoom = 2.0
 
-var fabrics = List<Fabric>()
-
-// Whether the cloth has to be painted at the next frame.
-var is_stale = true
-
-// How many times the browser has restored the cloth's canvas, or one that it's painted from, blank.
-var wipes = 0
-
-task print_fabrics {
-  restart on market.seed, @wipes
-
-  (@fabrics, @is_stale) = (market.designs.map(print => Fabric(print)), true)
-  for cloth in @fabrics { cloth.sheet.on_contextrestored(_ => @wipes += 1) }
-}
+var cloth_pen: Pen? = none
 
 pub view Scene() {
   var is_over_cloth = false
@@ -53,7 +40,7 @@ pub view Scene() {
       on.pointermove={follow(event)}
       on.pointerup={market.lift(event.id)}
       on.pointercancel={market.lift(event.id)}
-      on.mount={await animate(element)}
+      on.mount={@cloth_pen = element.get_context("2d")}
     ></canvas>
     <Caption/>
   </div>
@@ -65,37 +52,46 @@ fn place_of(event: PointerEvent) -> Vector {
 
 fn keep_backdrop(canvas: HTMLCanvasElement) {
   pen = canvas.get_context("2d") else return
-  canvas.on_contextrestored(_ => paint_backdrop(pen))
+  brush.keep_painted(canvas, paint_backdrop)
   loop {
-    _ = fit(canvas)
-    paint_backdrop(pen)
     await Window.wait_for(["resize"])
+    paint_backdrop(pen)
   }
 }
 
 fn paint_backdrop(pen: Pen) {
+  _ = fit(pen.canvas)
   zoom = zoom_of(pen.canvas)
   pen.set_transform(zoom, 0, 0, zoom, 0, 0)
   backdrop.paint(pen)
 }
 
+// Runs the stall. The cloth is painted in this task's first frame, and then whenever the stall is
+// moving or the canvas has been resized. New prints, or a wipe of any canvas here, start it again.
+//
 // New prints go on the same canvas, since a drag would end with the element that it began on.
-fn animate(canvas: HTMLCanvasElement) {
-  pen = canvas.get_context("2d") else return
-  canvas.on_contextrestored(_ => @wipes += 1)
-  var last_frame = await Window.next_frame()
+task animate_cloth {
+  run while @cloth_pen is some(pen)
+  restart on market.seed
+
+  fabrics = market.designs.map(print => Fabric(print))
+  for canvas in [pen.canvas] + fabrics.map(cloth => cloth.sheet) {
+    brush.when_wiped(canvas, () => animate_cloth.restart())
+  }
+
+  var is_first_frame = true
   loop {
-    if fit(canvas) or @is_stale {
-      Picture { pen, zoom: zoom_of(canvas), fabrics: @fabrics }.paint(
+    now = await Window.next_frame()
+    is_moving = not market.seller.is_at_rest
+    market.advance_to(now)
+    is_resized = fit(pen.canvas)
+    if is_first_frame or is_moving or is_resized {
+      Picture { pen, zoom: zoom_of(pen.canvas), fabrics }.paint(
         market.seller.stall, market.hand_offset,
       )
-      @is_stale = false
     }
 
-    now = await Window.next_frame()
-    if not market.seller.is_at_rest { @is_stale = true }
-    market.advance(now - last_frame)
-    last_frame = now
+    is_first_frame = false
   }
 }
 
