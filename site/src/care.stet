@@ -1,5 +1,4 @@
-// The seller's care of the bolt in use. She keeps one of these, and the stall obeys it in each
-// step.
+// The seller's care of the bolt in use. She keeps it, and the stall obeys it in each step.
 //
 // Her hands do one thing to the bolt at a time, which `handling` picks. Whatever that is, she may
 // also be keeping the cloth's tail on its board.
@@ -22,11 +21,17 @@ pub type Handling =
   | left_alone
 
 pub data Care {
+  // This lasts until a pull, or until she's given something else to do with the bolt.
   stilled: WhyStilled? = none,
+
+  // This lasts no longer than the move that sets it.
   feed: F64? = none,
+
+  // How many more steps she'll go on steadying the bolt for.
   steadying_left: Int = 0,
 
-  // Whether the attached end stays on its board, even if that turns too far.
+  // Whether the attached end stays on its board, even if that turns too far. This lasts from when she begins to lay
+  // the bolt out, until a pull or another move.
   keeps_tail: Bool = false,
 }
 

@@ -15,6 +15,7 @@ import ./vector { Vector }
 
 const most_zoom = 2.0
 
+// This is none until the cloth's canvas is on the page.
 var cloth_pen: Pen? = none
 
 pub view Scene() {

@@ -26,7 +26,7 @@ pub table Move | only_turns_bolt: Bool {
 const strips_laid_out = 26
 
 // Setting a bolt down may flop it once more, which frees up to this many strips of a full one. So
-// Wind back is only offered for an end that's longer than she could have left it.
+// Wind back is only offered for an end that's more than a flop past where she would stop.
 const most_strips_per_flop = 16
 
 // Above cut cloth she stops at this many, so that the end hangs clear of it. Setting the bolt down
@@ -102,7 +102,7 @@ pub fn Seller.take_bolt(edit self, bolt: BoltId) {
   @lay_out()
 }
 
-// A bare board has nothing to lay out, but she leaves off stilling it too.
+// This ends her stilling the bolt even if it's a bare board, which has nothing to lay out.
 fn Seller.lay_out(edit self) {
   @care.stilled = none
   @start(:lay_out)

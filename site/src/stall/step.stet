@@ -82,13 +82,13 @@ fn Stall.drive_bolt(edit self, handling: Handling) {
 
 fn Stall.begin_motion(self, handling: Handling) -> Motion {
   is_snagged = @is_snagged()
-  is_free = handling is :left_alone and @has_bolt() and not is_snagged
+  turns_freely = handling is :left_alone and @has_bolt() and not is_snagged
   Motion {
     places: @cloth.points.map(place_of),
     velocities: @velocities,
     woven: @cloth.stock.joints.map(joint => joint is not :hem),
     spin: if is_snagged { 0.0 } else { @bolt.spin },
-    give: if is_free { 1.0 / bolt.inertia(@wound()) } else { 0.0 },
+    give: if turns_freely { 1.0 / bolt.inertia(@wound()) } else { 0.0 },
     root: @root(),
   }
 }
