@@ -30,8 +30,8 @@ pub data Care {
   // How many more steps she'll go on steadying the bolt for.
   steadying_left: Int = 0,
 
-  // Whether the attached end stays on its board, even if that turns too far. This lasts from when she begins to lay
-  // the bolt out, until a pull or another move.
+  // Whether the attached end stays on its board, even if that turns too far. This lasts from when
+  // she begins to lay the bolt out, until a pull or another move.
   keeps_tail: Bool = false,
 }
 

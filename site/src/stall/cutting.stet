@@ -27,6 +27,13 @@ pub fn Stall.take_bolt(edit self, next: BoltId) {
 
   if next == @chosen { return }
   @return_bolt(tucks_end: @can_tuck_end())
+
+  // Only the end's hem, and the strips that were checked for cover, can have gone.
+  spec first_checked = old @cloth.points.size - (old self).attached_strips()
+  prove every at in @cloth.points.size..old @cloth.points.size {
+    (old @cloth.stock.joints)[at] == :hem or (at >= first_checked and (old self).can_tuck_end())
+  }
+
   @fetch_bolt(next)
   @fit_joints()
 }
